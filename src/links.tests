@@ -1,0 +1,45 @@
+import ./samples
+
+// Returns the message for the example's link file with one part of it changed.
+fn refusal(from: Str, to: Str) -> Text {
+  _ = Link.read(samples.link_json().replace(from, to)) catch e { return "{e}" }
+  "accepted"
+}
+
+test "numbers are read exactly" {
+  link = Link.read(samples.link_json())
+  expect link.tower_b.free_mounts_m == [15, 21, 27, 33, 42]
+  expect link.radio == Radio { frequency_ghz: 7.5, transmit_dbm: 24, threshold_dbm: -72 }
+  expect link.cases[0].k_factor == 1.333
+}
+
+test "the gap limit is 100 m unless the file sets one" {
+  expect Link.read(samples.link_json()).max_gap_m == 500
+  expect Link.read(samples.link_json().replace(`"max_gap_m": 500,`, "")).max_gap_m == 100
+}
+
+test "a file may begin with a byte-order mark" {
+  expect Link.read("\u{feff}{samples.link_json()}").length_m == 12_000
+}
+
+expect refusal("7.5", "7500") == `"radio.frequency_ghz": must be 0.3 to 300`
+expect refusal("[18,", "[-18,") == `"tower_a.free_mounts_m[0]": must be 0 to 1000`
+
+expect refusal("[18,", "[18.0001,")
+  == `"tower_a.free_mounts_m[0]": must have at most 3 digits after the point`
+
+expect refusal("[18, 24, 30, 36, 45]", "[]")
+  == `"tower_a.free_mounts_m": needs at least one free position`
+
+expect refusal(`"k_factor": 0.5`, `"k_factor": 0`) == `"cases[1].k_factor": must be 0.01 to 1000000`
+expect refusal("0.6", "60") == `"cases[1].zone_fraction": must be 0 to 10`
+expect refusal("1.5", "-1.5") == `"cases[2].air_db_per_km": must be 0 to 1000`
+expect refusal("Ijaye", " ") == `"tower_b.name": can't be blank`
+
+expect refusal("max_gap_m", "max_gap")
+  == `line 3: max_gap isn't allowed here. Did you mean max_gap_m?`
+
+test "a link with no atmospheric cases is refused" {
+  (start, _) = samples.link_json().cut_text(`"cases"`)
+  expect Link.read(start + `"cases": []}`) fails json.Error { path: "cases", .. }
+}

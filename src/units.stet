@@ -1,0 +1,22 @@
+// Lengths and signal levels are exact decimals, so that each rounding has a chosen direction. The
+// ranges are wider than any real link needs, and are tested as the files are read.
+
+pub type Metres = Decimal(3)
+pub type Decibels = Decimal(2)
+pub type Factor = Decimal(6)
+
+// Along the path. No two towers on earth can see each other from 1,000 km.
+pub type Distance = Metres where 0 <= it <= 1_000_000
+pub type PathLength = Metres where 1 <= it <= 1_000_000
+
+// Of the ground, above sea level.
+pub type Elevation = Metres where -10_000 <= it <= 10_000
+
+// Of a tree or a dish, above the ground.
+pub type Height = Metres where 0 <= it <= 1000
+
+pub fn metres_text(length: Metres) -> Text { "{length.text().without_trailing_zeros()} m" }
+
+expect metres_text(1200) == "1200 m"
+expect metres_text(0) == "0 m"
+expect metres_text(22.5) == "22.5 m"
