@@ -1,16 +1,19 @@
-// dish-heights LINK
+// dish-heights LINK SURVEY
 import cli
+import csv
 import io
 import system
 import ./links { Link }
+import ./surveys { Survey }
 import ./units { metres_text }
 
 // Finds the lowest workable dish heights for a radio link between two towers.
 data Options {
-  link: cli.File,  // the towers, radio and atmospheric cases, as JSON
+  link: cli.File,    // the towers, radio and atmospheric cases, as JSON
+  survey: cli.File,  // the ground and trees along the path, as CSV
 }
 
-Options is cli.Cli { link as "LINK" }
+Options is cli.Cli { link as "LINK", survey as "SURVEY" }
 
 type Failure = bad_input(Text) | lost_output(Text)
 
@@ -18,12 +21,32 @@ fn read_text(file: cli.File) -> Text {
   io.read_text(file.path()) catch e { fail Failure.bad_input("{e.unquoted()}") }
 }
 
+fn read_link(file: cli.File) -> Link {
+  source = read_text(file)
+  Link.read(source) catch e { fail Failure.bad_input("{file}: {e}") }
+}
+
+fn read_survey(file: cli.File, link: Link) -> Survey {
+  source = read_text(file)
+  Survey.read(source, link.length_m) catch e {
+    message = match e {
+      surveys.Problem(problem) => problem.message()
+      csv.ParseError(error) => "{error}"
+      csv.RecordError(error) => "{error}"
+    }
+
+    fail Failure.bad_input("{file}: {message}")
+  }
+}
+
 fn run(options: Options) -> u8 {
-  link_json = read_text(options.link)
-  link = Link.read(link_json) catch e { fail Failure.bad_input("{options.link}: {e}") }
-  text = "{link.tower_a.name} to {link.tower_b.name}: {metres_text(link.length_m)}\n"
+  link = read_link(options.link)
+  survey = read_survey(options.survey, link)
+  gaps = survey.gaps_over(link.max_gap_m)
+  text =
+    "{link.tower_a.name} to {link.tower_b.name}: {metres_text(link.length_m)}, {gaps.size} gaps\n"
   io.write_stdout(text) catch e { fail Failure.lost_output("the report is incomplete: {e}") }
-  0
+  if gaps.is_empty() { 0 } else { 1 }
 }
 
 fn report_error(exit_code: u8, message: Str) -> u8 {

@@ -9,8 +9,9 @@ pub type Factor = Decimal(6)
 pub type Distance = Metres where 0 <= it <= 1_000_000
 pub type PathLength = Metres where 1 <= it <= 1_000_000
 
-// Of the ground, above sea level.
-pub type Elevation = Metres where -10_000 <= it <= 10_000
+// Of the ground, above sea level. This has room for all land, but not for -999 or -9999, which
+// mapping tools write where they have no data.
+pub type Elevation = Metres where -500 <= it <= 9000
 
 // Of a tree or a dish, above the ground.
 pub type Height = Metres where 0 <= it <= 1000

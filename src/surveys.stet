@@ -1,0 +1,89 @@
+// The survey: the ground and the trees along the path, from the foot of tower A to that of tower B.
+import csv
+import ./units { Distance, Elevation, Height, Metres, PathLength, metres_text }
+
+pub data Point { distance: Distance, ground: Elevation, trees: Height, name: Text }
+
+pub type Survey { pub readonly length: PathLength, pub readonly points: List<Point> }
+  // A survey runs all the way from one tower to the other, in order.
+  claim @points.size >= 2
+  claim @points[0].distance == 0 and @points[@points.size - 1].distance == @length
+  claim every i in 1..@points.size { @points[i - 1].distance < @points[i].distance }
+  claim every point in @points { point.distance <= @length }
+
+pub type Problem =
+  | out_of_order(line: Size)
+  | past_tower_b(line: Size)
+  | no_row_at_tower(distance: Distance)
+
+pub fn Problem.message(self) -> Text {
+  match self {
+    :out_of_order(line) => "line {line}: distance_m must be greater than in the row before"
+    :past_tower_b(line) => "line {line}: distance_m is greater than the link's length_m"
+    :no_row_at_tower(distance) => "needs a row at {metres_text(distance)}, where a tower stands"
+  }
+}
+
+// These are floats because mapping tools export more decimal places than Metres has.
+data Row {
+  distance_m: F64 where 0.0 <= it <= 1_000_000.0,
+  ground_m: F64 where -500.0 <= it <= 9000.0,
+  trees_m: F64 where 0.0 <= it <= 1000.0,
+  name: Text = "",
+}
+
+Row is csv.Csv
+
+fn nearest_millimetre(metres: F64) -> Metres {
+  Metres.from_float(metres, :half_up) else panic("a row's numbers are in range")
+}
+
+fn Row.point(self) -> Point {
+  Point {
+    distance: nearest_millimetre(@distance_m),
+    ground: nearest_millimetre(@ground_m),
+    trees: nearest_millimetre(@trees_m),
+    name: @name,
+  }
+}
+
+// The length comes from the link file, so that a survey that was cut short can't pass for the whole
+// of a shorter path.
+pub fn Survey.read(source: Str, length: PathLength) -> Survey {
+  claim if succeeds { result.length == length }
+
+  var reader = csv.named_reader(source, ','), points = List<Point>()
+  while reader.next() {
+    row = reader.decode<Row>(csv.RecordOptions { allow_missing: ["name"], trim_cells: true })
+    point = row.point()
+    if point.distance > length { fail Problem.past_tower_b(reader.line) }
+    if points.last() is some(previous) and point.distance <= previous.distance {
+      fail Problem.out_of_order(reader.line)
+    }
+
+    points.push(point)
+  }
+
+  if points.is_empty() or points[0].distance != 0 { fail Problem.no_row_at_tower(0) }
+  if points[points.size - 1].distance != length { fail Problem.no_row_at_tower(length) }
+  Survey { length, points }
+}
+
+// A stretch of the path with no row in it.
+pub data Gap { from: Distance, to: Distance }
+
+pub spec fn Survey.has_gap_over(self, limit: Distance) -> Bool {
+  any i in 1..@points.size { @points[i].distance - @points[i - 1].distance > limit }
+}
+
+pub fn Survey.gaps_over(self, limit: Distance) -> List<Gap> {
+  claim result.is_empty() == not @has_gap_over(limit)
+
+  var gaps = List<Gap>()
+  for i in 1..@points.size {
+    gap = Gap { from: @points[i - 1].distance, to: @points[i].distance }
+    if gap.to - gap.from > limit { gaps.push(gap) }
+  }
+
+  gaps
+}

@@ -1,0 +1,48 @@
+// Reads these rows as the survey of a path that's 300 m long.
+fn read_rows(rows: Str) -> Survey { Survey.read("distance_m,ground_m,trees_m\n{rows}", 300) }
+
+test "a spreadsheet's export is read, to the nearest millimetre" {
+  survey = Survey.read(
+    "\u{feff}name, trees_m,ground_m,distance_m,latitude\r\n"
+      + "\"Ọ̀yọ́ road, east\", 12,231.45678,0,7.5\r\n,0,-2,299.9999,7.6\r\n",
+    300,
+  )
+  expect survey.points == [
+    Point { distance: 0, ground: 231.457, trees: 12, name: "Ọ̀yọ́ road, east" },
+    Point { distance: 300, ground: -2, trees: 0, name: "" },
+  ]
+}
+
+test "a survey has to reach both towers, and go no further" {
+  expect read_rows("") fails Problem.no_row_at_tower(0)
+  expect read_rows("1,5,0\n300,5,0") fails Problem.no_row_at_tower(0)
+  expect read_rows("0,5,0") fails Problem.no_row_at_tower(300)
+  expect read_rows("0,5,0\n299.999,5,0") fails Problem.no_row_at_tower(300)
+  expect read_rows("0,5,0\n300,5,0\n301,5,0") fails Problem.past_tower_b(4)
+}
+
+test "a row that goes back or repeats a distance is refused" {
+  distance = each(100, 200)
+  expect read_rows("0,5,0\n200,5,0\n{distance},5,0\n300,5,0") fails Problem.out_of_order(4)
+}
+
+test "a height that's unknown or impossible isn't taken for zero" {
+  cell = each("", "?", "NaN", "inf", "-32768", "1e300")
+  expect read_rows("0,5,0\n300,5,{cell}") fails csv.RecordError { column: "trees_m", line: 3, .. }
+  expect read_rows("0,{cell},0\n300,5,0") fails csv.RecordError { column: "ground_m", line: 2, .. }
+}
+
+test "a mapping tool's mark for no data isn't taken for a deep valley" {
+  mark = each(-999, -9999)
+  expect read_rows("0,5,0\n100,{mark},0\n300,5,0") fails csv.RecordError { column: "ground_m", .. }
+}
+
+test "a survey with no column for trees is refused" {
+  expect Survey.read("distance_m,ground_m\n0,5\n300,5", 300) fails csv.RecordError { .. }
+}
+
+test "a gap is large only if it's over the limit" {
+  survey = read_rows("0,5,0\n120,5,0\n180,5,0\n300,5,0")
+  expect survey.gaps_over(120).is_empty()
+  expect survey.gaps_over(119.999) == [Gap { from: 0, to: 120 }, Gap { from: 180, to: 300 }]
+}
