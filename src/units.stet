@@ -16,6 +16,11 @@ pub type Elevation = Metres where -500 <= it <= 9000
 // Of a tree or a dish, above the ground.
 pub type Height = Metres where 0 <= it <= 1000
 
+const light_metres_per_nanosecond = 0.299_792_458
+
+// In metres.
+pub fn wavelength(gigahertz: Factor) -> F64 { light_metres_per_nanosecond / F64(gigahertz) }
+
 pub fn metres_text(length: Metres) -> Text { "{length.text().without_trailing_zeros()} m" }
 
 expect metres_text(1200) == "1200 m"
