@@ -1,0 +1,45 @@
+// What the signal loses between one radio and the other. Each loss is rounded up.
+import math { pi }
+import ./clearance { Beam, Obstacle }
+import ./libm { Libm }
+import ./links { Case, Gigahertz, KFactor, Tower }
+import ./units { Decibels, Height, Metres, PathLength, wavelength }
+
+const grazing_loss: Decibels = 10
+
+// The straight distance between two dishes, and what the signal loses by spreading out over it.
+pub data Span {
+  length: Metres where 1 <= it <= 1_001_000,
+  free_space_loss: Decibels where 0 <= it <= 250,
+}
+
+// The loss is that of ITU-R P.525.
+pub fn Span.measure(path: PathLength, beam: Beam, frequency: Gigahertz) -> Span {
+  length = Libm.hypot(F64(path), F64(beam.at_b - beam.at_a))
+  loss = 20.0 * Libm.log10(4.0 * pi * length / wavelength(frequency))
+  Span {
+    length: Metres.from_float(length, :ceiling) else panic("a span is about as long as its path"),
+    free_space_loss: Decibels.from_float(loss, :ceiling) else panic("the loss is under 250 dB"),
+  }
+}
+
+pub fn Span.air_loss(self, case: Case) -> Decibels {
+  // Millimetres times millionths of a dB per kilometre are 1e-12 dB.
+  Decibels.units((@length.units * case.air_db_per_km.units).ceil_div(10_000_000_000))
+}
+
+// The feeder runs from the ground up to the dish, so a higher dish can get a weaker signal.
+pub fn tower_loss(tower: Tower, mount: Height) -> Decibels {
+  // Millimetres times millionths of a dB per metre are 1e-9 dB.
+  feeder = Decibels.units((mount.units * tower.feeder_db_per_m.units).ceil_div(10_000_000))
+  tower.fixed_loss_db + feeder
+}
+
+// ITU-R P.530's estimate for average terrain: 10 dB for a beam that grazes the obstacle, falling to
+// nothing once half of the zone's radius is clear.
+pub fn diffraction_loss(obstacle: Obstacle, beam: Beam, k_factor: KFactor) -> Decibels {
+  radius = obstacle.zone_radius
+  shortfall = radius - obstacle.clearance(beam, k_factor) * 2
+  if radius == 0 or shortfall <= 0 { return 0 }
+  Decibels.units((grazing_loss.units * shortfall.units).ceil_div(radius.units))
+}
