@@ -1,5 +1,7 @@
 // Inputs that the tests of several modules share.
-import ./links { Case, KFactor, Mounts, Tower, ZoneFraction }
+import ./hops { Hop }
+import ./links { Case, KFactor, Link, Mounts, Radio, Tower, ZoneFraction }
+import ./surveys { Survey }
 
 const link_bytes: [u8] = embed "../example/link.json"
 const survey_bytes: [u8] = embed "../example/survey.csv"
@@ -15,4 +17,25 @@ pub fn case(k_factor: KFactor, zone_fraction: ZoneFraction) -> Case {
 // A tower that loses nothing.
 pub fn tower(take free_mounts_m: Mounts) -> Tower {
   Tower { name: "mast", free_mounts_m, dish_gain_dbi: 30, fixed_loss_db: 0, feeder_db_per_m: 0 }
+}
+
+// 10 km at 10 GHz, which loses 132.45 dB in free space and so has a margin of 27.55 dB. Halfway,
+// the earth's bulge is 1.963 m and the zone's radius is 8.658 m.
+pub fn link(take mounts_a: Mounts, take mounts_b: Mounts) -> Link {
+  Link {
+    length_m: 10_000,
+    max_gap_m: 5000,
+    tower_a: tower(mounts_a),
+    tower_b: tower(mounts_b),
+    radio: Radio { frequency_ghz: 10, transmit_dbm: 20, threshold_dbm: -80 },
+    cases: [case(1, 1)],
+  }
+}
+
+// Over this, that link's beam has to be 20.621 m up halfway.
+pub const plain_with_tree = "0,100,0,\n5000,100,10,tree\n10000,100,0,"
+
+pub fn hop(take over: Link, rows: Str = plain_with_tree) -> Hop {
+  survey = Survey.read("distance_m,ground_m,trees_m,name\n{rows}", over.length_m)
+  Hop.measure(over, survey)
 }

@@ -69,6 +69,9 @@ pub fn Survey.read(source: Str, length: PathLength) -> Survey {
   Survey { length, points }
 }
 
+pub fn Survey.ground_at_a(self) -> Elevation { @points[0].ground }
+pub fn Survey.ground_at_b(self) -> Elevation { @points[@points.size - 1].ground }
+
 // A stretch of the path with no row in it.
 pub data Gap { from: Distance, to: Distance }
 

@@ -1,0 +1,75 @@
+// A hop is a link laid over its survey. All that the C library works out is measured once, as the
+// hop is made, so judging a pair of mounts needs only exact arithmetic.
+import ./clearance { Beam, Obstacle }
+import ./links { Case, Link }
+import ./losses { Span, diffraction_loss, tower_loss }
+import ./surveys { Survey }
+import ./units { Decibels, Height }
+
+// A mount on tower A, one on tower B, and the beam between them.
+pub data Pair { a: Height, b: Height, beam: Beam, span: Span }
+
+fn Pair.measure(link: Link, survey: Survey, a: Height, b: Height) -> Pair {
+  beam = Beam { at_a: survey.ground_at_a() + a, at_b: survey.ground_at_b() + b }
+  Pair { a, b, beam, span: Span.measure(survey.length, beam, link.radio.frequency_ghz) }
+}
+
+pub type Hop {
+  pub readonly link: Link,
+  pub readonly survey: Survey,
+  pub readonly obstacles: List<Obstacle>,
+  pub readonly pairs: List<Pair>,
+}
+
+pub fn Hop.measure(take link: Link, take survey: Survey) -> Hop {
+  obstacles = measure_obstacles(link, survey)
+  pairs = measure_pairs(link, survey)
+  Hop { link, survey, obstacles, pairs }
+}
+
+fn measure_obstacles(link: Link, survey: Survey) -> List<Obstacle> {
+  survey.points.map(point => Obstacle.measure(point, survey.length, link.radio.frequency_ghz))
+}
+
+fn measure_pairs(link: Link, survey: Survey) -> List<Pair> {
+  var pairs = List<Pair>()
+  for a in link.tower_a.free_mounts_m {
+    for b in link.tower_b.free_mounts_m { pairs.push(Pair.measure(link, survey, a, b)) }
+  }
+
+  pairs
+}
+
+// How far the received signal is above the radio's threshold.
+pub fn Hop.margin(self, pair: Pair, case: Case) -> Decibels {
+  gain = @link.tower_a.dish_gain_dbi + @link.tower_b.dish_gain_dbi
+  on_towers = tower_loss(@link.tower_a, pair.a) + tower_loss(@link.tower_b, pair.b)
+  on_path = pair.span.free_space_loss + pair.span.air_loss(case) + @worst_diffraction(pair, case)
+  @link.radio.transmit_dbm + gain - on_towers - on_path - @link.radio.threshold_dbm
+}
+
+fn Hop.worst_diffraction(self, pair: Pair, case: Case) -> Decibels {
+  var worst: Decibels = 0
+  for obstacle in @obstacles {
+    worst = max(worst, diffraction_loss(obstacle, pair.beam, case.k_factor))
+  }
+
+  worst
+}
+
+// The obstacle with the least room to spare. Of several that tie, it's the one nearest tower A.
+pub fn Hop.tightest(self, pair: Pair, case: Case) -> Obstacle {
+  @obstacles.min_by(obstacle => obstacle.spare(pair.beam, case)) else panic("a survey has points")
+}
+
+pub fn Hop.is_clear(self, pair: Pair, case: Case) -> Bool {
+  @obstacles.all(obstacle => obstacle.spare(pair.beam, case) >= 0)
+}
+
+pub fn Hop.has_signal(self, pair: Pair, case: Case) -> Bool {
+  @margin(pair, case) >= case.min_margin_db
+}
+
+pub fn Hop.passes(self, pair: Pair) -> Bool {
+  @link.cases.all(case => @is_clear(pair, case) and @has_signal(pair, case))
+}

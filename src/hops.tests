@@ -1,0 +1,56 @@
+import ./links { Tower }
+import ./samples
+
+fn first_pair_passes(link: Link, rows: Str = samples.plain_with_tree) -> Bool {
+  hop = samples.hop(link, rows)
+  hop.passes(hop.pairs[0])
+}
+
+test "each free mount is paired with each on the other tower, above its own ground" {
+  hop = samples.hop(samples.link([10, 20], [5, 15]), "0,100,3,\n10000,300,4,")
+  expect hop.pairs.map(pair => (pair.a, pair.b)) == [(10, 5), (10, 15), (20, 5), (20, 15)]
+  expect hop.pairs[1].beam == Beam { at_a: 110, at_b: 315 }
+}
+
+test "seeing the far tower isn't enough, and the zone may just touch a tree" {
+  expect not first_pair_passes(samples.link([15], [15]))
+  expect not first_pair_passes(samples.link([20.621], [20.62]))
+  expect first_pair_passes(samples.link([20.621], [20.621]))
+}
+
+test "one failing case fails the pair, wherever it's listed" {
+  var link = samples.link([21], [21])
+  link.cases.push(samples.case(1.333, 1))
+  expect first_pair_passes(link)
+  failing = each(samples.case(0.5, 1), Case { ..samples.case(1, 1), air_db_per_km: 2.756 })
+  link.cases.insert(each(0, 1, 2), failing)
+  expect not first_pair_passes(link)
+}
+
+test "the margin may just equal what's needed" {
+  var link = samples.link([30], [30])
+  link.cases[0].min_margin_db = 27.55
+  expect first_pair_passes(link)
+  link.cases[0].min_margin_db = 27.56
+  expect not first_pair_passes(link)
+}
+
+test "the margin counts every gain and loss" {
+  var link = samples.link([11.963], [11.963])  // This grazes the tree, which costs 10 dB.
+  link.tower_a = Tower { ..link.tower_a, dish_gain_dbi: 34, fixed_loss_db: 1, feeder_db_per_m: 0.1 }
+  link.tower_b = Tower { ..link.tower_b, fixed_loss_db: 0.5, feeder_db_per_m: 0.2 }
+  hop = samples.hop(link)
+  rain = Case { ..samples.case(1, 0), air_db_per_km: 0.3 }
+  expect hop.margin(hop.pairs[0], rain) == 13.45  // 27.55 + 4 - 2.2 - 2.9 - 3 - 10
+}
+
+test "a dish can't be among the trees at its own tower" {
+  rows = each("0,100,20,\n10000,100,0,", "0,100,0,\n10000,100,20,")
+  expect not first_pair_passes(samples.link([19], [19]), rows)
+}
+
+test "the tightest obstacle needn't be the tallest, and depends on the case" {
+  hop = samples.hop(samples.link([30], [30]), "0,0,0,\n500,0,17,near\n5000,0,10,far\n10000,0,0,")
+  expect hop.tightest(hop.pairs[0], samples.case(1.333, 1)).point.name == "near"
+  expect hop.tightest(hop.pairs[0], samples.case(0.5, 1)).point.name == "far"
+}
