@@ -1,0 +1,98 @@
+// Whether a hop is approved, and with which pairs of mounts.
+import ./hops { Hop, Pair }
+import ./surveys { Gap }
+
+pub type Verdict =
+  | approved(lowest: List<Pair>)
+  | large_gaps(List<Gap>)
+  | nothing_passes(highest: Pair)
+
+spec fn is_no_higher(pair: Pair, than: Pair) -> Bool { pair.a <= than.a and pair.b <= than.b }
+
+spec fn could_replace(pair: Pair, listed: Pair) -> Bool {
+  (pair.a < listed.a and pair.b <= listed.b) or (pair.b < listed.b and pair.a <= listed.a)
+}
+
+// Each pair is higher on tower A and lower on tower B than those before it.
+spec fn is_staircase(pairs: [Pair]) -> Bool {
+  every j in 0..pairs.size {
+    every i in 0..j { pairs[i].a < pairs[j].a and pairs[i].b > pairs[j].b }
+  }
+}
+
+pub fn decide(hop: Hop) -> Verdict {
+  // A large gap always prevents approval. Without one, any passing pair is enough.
+  claim (result is :large_gaps(_)) == hop.survey.has_gap_over(hop.link.max_gap_m)
+  claim if result is :nothing_passes(_) {
+    every pair in hop.pairs { not hop.passes(pair) }
+  }
+
+  // Something is listed, and all that's listed passes.
+  claim if result is :approved(lowest) {
+    lowest.size > 0 and every listed in lowest { hop.pairs.has(listed) and hop.passes(listed) }
+  }
+
+  // No passing pair could replace a listed one.
+  claim if result is :approved(lowest) {
+    every pair in hop.pairs {
+      if hop.passes(pair) {
+        every listed in lowest { not could_replace(pair, listed) }
+      }
+    }
+  }
+
+  // No choice is hidden.
+  claim if result is :approved(lowest) {
+    every pair in hop.pairs {
+      if hop.passes(pair) {
+        any listed in lowest { is_no_higher(listed, pair) }
+      }
+    }
+  }
+
+  // No pair is listed twice.
+  claim if result is :approved(lowest) { is_staircase(lowest) }
+
+  gaps = hop.survey.gaps_over(hop.link.max_gap_m)
+  if not gaps.is_empty() { return :large_gaps(gaps) }
+  pairs = hop.pairs.sorted_by(pair => (pair.a, pair.b))
+  lowest = lowest_passing(hop, pairs)
+  if not lowest.is_empty() { return :approved(lowest) }
+  :nothing_passes(pairs.last() else panic("each tower has a free mount"))
+}
+
+// The pairs come in order of a and then b, so one is worth listing only if its b is below the last
+// one listed. A binary search wouldn't do, since a higher dish can fail by its longer feeder.
+fn lowest_passing(hop: Hop, pairs: [Pair]) -> List<Pair> {
+  proved require every j in 0..pairs.size {
+    every i in 0..j { is_in_order(pairs[i], pairs[j]) }
+  }
+
+  claim every listed in result { pairs.has(listed) and hop.passes(listed) }
+  claim is_staircase(result)
+  claim every pair in pairs {
+    if hop.passes(pair) {
+      any listed in result { is_no_higher(listed, pair) }
+    }
+  }
+
+  var lowest = List<Pair>()
+  for at, pair in pairs {
+    invariant every listed in lowest { pairs[..at].has(listed) and hop.passes(listed) }
+    invariant is_staircase(lowest)
+    invariant every seen in pairs[..at] {
+      if hop.passes(seen) {
+        any listed in lowest { is_no_higher(listed, seen) }
+      }
+    }
+
+    if lowest.last() is some(listed) and listed.b <= pair.b { continue }
+    if hop.passes(pair) { lowest.push(pair) }
+  }
+
+  lowest
+}
+
+spec fn is_in_order(first: Pair, second: Pair) -> Bool {
+  first.a < second.a or (first.a == second.a and first.b <= second.b)
+}

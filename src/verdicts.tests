@@ -1,0 +1,36 @@
+import ./links { Link }
+import ./samples
+import ./units { Height }
+
+fn listed(link: Link) -> List<(Height, Height)> {
+  :approved(lowest) = decide(samples.hop(link)) else panic("the link wasn't approved")
+  lowest.map(pair => (pair.a, pair.b))
+}
+
+// Over the sample's tree, the two heights have to add up to 41.242 m.
+test "each trade of height between the towers is listed" {
+  expect listed(samples.link([10, 20, 25, 30], [5, 15, 25, 35, 45]))
+    == [(10, 35), (20, 25), (30, 15)]
+}
+
+test "mounts may be out of order or repeated" {
+  expect listed(samples.link([30, 10, 30], [35, 15, 45, 15])) == [(10, 35), (30, 15)]
+}
+
+test "a pair can pass though the pairs above it and below it fail" {
+  var link = samples.link([10, 25, 60], [20])
+  link.tower_a.feeder_db_per_m = 0.1
+  link.cases[0].min_margin_db = 24
+  expect listed(link) == [(25, 20)]
+}
+
+test "when nothing passes, the highest pair is given to show why" {
+  expect decide(samples.hop(samples.link([20, 10], [15, 5]))) is :nothing_passes(highest)
+    and (highest.a, highest.b) == (20, 15)
+}
+
+test "a large gap prevents approval, however high the dishes are" {
+  link = Link { ..samples.link([500], [500]), max_gap_m: 4999.999 }
+  expect decide(samples.hop(link))
+    == :large_gaps([Gap { from: 0, to: 5000 }, Gap { from: 5000, to: 10_000 }])
+}
