@@ -62,6 +62,16 @@ pub fn Hop.tightest(self, pair: Pair, case: Case) -> Obstacle {
   @obstacles.min_by(obstacle => obstacle.spare(pair.beam, case)) else panic("a survey has points")
 }
 
+// The case with the least room to spare. Of several that tie, it's the first.
+pub fn Hop.tightest_case(self, pair: Pair) -> Case {
+  @link.cases.min_by(case => @tightest(pair, case).spare(pair.beam, case))
+    else panic("a link has cases")
+}
+
+pub fn Hop.is_in_sight(self, pair: Pair, case: Case) -> Bool {
+  @obstacles.all(obstacle => obstacle.clearance(pair.beam, case.k_factor) >= 0)
+}
+
 pub fn Hop.is_clear(self, pair: Pair, case: Case) -> Bool {
   @obstacles.all(obstacle => obstacle.spare(pair.beam, case) >= 0)
 }

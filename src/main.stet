@@ -1,11 +1,16 @@
 // dish-heights LINK SURVEY
+//
+// Exits with 0 if the link is approved, 1 if it isn't, 2 for bad input and 3 if the report was
+// lost.
 import cli
 import csv
 import io
 import system
+import ./hops { Hop }
 import ./links { Link }
+import ./report
 import ./surveys { Survey }
-import ./units { metres_text }
+import ./verdicts
 
 // Finds the lowest workable dish heights for a radio link between two towers.
 data Options {
@@ -42,11 +47,13 @@ fn read_survey(file: cli.File, link: Link) -> Survey {
 fn run(options: Options) -> u8 {
   link = read_link(options.link)
   survey = read_survey(options.survey, link)
-  gaps = survey.gaps_over(link.max_gap_m)
-  text =
-    "{link.tower_a.name} to {link.tower_b.name}: {metres_text(link.length_m)}, {gaps.size} gaps\n"
-  io.write_stdout(text) catch e { fail Failure.lost_output("the report is incomplete: {e}") }
-  if gaps.is_empty() { 0 } else { 1 }
+  hop = Hop.measure(link, survey)
+  verdict = verdicts.decide(hop)
+  io.write_stdout(report.text(hop, verdict)) catch e {
+    fail Failure.lost_output("the report is incomplete: {e}")
+  }
+
+  if verdict is :approved(_) { 0 } else { 1 }
 }
 
 fn report_error(exit_code: u8, message: Str) -> u8 {

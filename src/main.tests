@@ -1,5 +1,5 @@
 // These tests run the real main on a simulated machine.
-import server/scenarios { CommandResult, run_command }
+import server/scenarios { CommandResult, run_command, start_command }
 import ./samples
 
 fn with_files(link: Str, survey: Str, scene: fn()) {
@@ -10,10 +10,41 @@ fn refused(message: Str) -> CommandResult {
   CommandResult { exit_code: 2, stderr: "dish-heights: {message}\n" }
 }
 
-test "the example is read" with scenarios {
+const example_report: [u8] = embed "../example/report.txt"
+
+test "the example is approved" with scenarios {
   with_files(samples.link_json(), samples.survey_csv(), () => {
     expect run_command("link.json survey.csv")
-      == CommandResult { stdout: "Moniya to Ijaye: 12000 m, 0 gaps\n" }
+      == CommandResult { stdout: example_report.utf8_lossy() }
+  })
+}
+
+test "a survey with a row left out gets no pairs" with scenarios {
+  with_files(samples.link_json(), samples.survey_csv().replace("9000,228,5,\n", ""), () => {
+    stdout = """
+      Moniya to Ijaye: 12000 m at 7.5 GHz
+      Survey: 24 points, which may be up to 500 m apart
+
+      NOT APPROVED: the survey has 1 large gap to fill in.
+        8500 m to 9500 m (1000 m)
+
+      """
+    expect run_command("link.json survey.csv") == CommandResult { exit_code: 1, stdout }
+  })
+}
+
+test "a hill that no pair clears isn't approved" with scenarios {
+  with_files(samples.link_json(), samples.survey_csv().replace("8500,241", "8500,266"), () => {
+    ran = run_command("link.json survey.csv")
+    expect ran.exit_code == 1 and ran.stdout.contains("NOT APPROVED: no pair of free mounts passes")
+  })
+}
+
+test "a report that nobody got doesn't count as approval" with scenarios {
+  with_files(samples.link_json(), samples.survey_csv(), () => {
+    process = start_command("link.json survey.csv")
+    process.close_output()
+    expect process.wait_for_exit(1m) == 3
   })
 }
 

@@ -18,6 +18,15 @@ expect_text() {
   grep -qF -- "$2" "$1" || { echo "expected '$2' in $1, but got: $(cat "$1")"; exit 1; }
 }
 
+example=$(dirname "$0")/../example
+
+expect_exit 0 "$PROGRAM" "$example/link.json" "$example/survey.csv"
+diff "$example/report.txt" out
+
+grep -v '^9000,' "$example/survey.csv" > gap.csv
+expect_exit 1 "$PROGRAM" "$example/link.json" gap.csv
+expect_text out '8500 m to 9500 m'
+
 expect_exit 2 "$PROGRAM" missing.json missing.csv
 expect_text err 'no such file or folder'
 

@@ -1,0 +1,107 @@
+// The report that the engineer reads.
+import printf
+import unicode
+import ./clearance { Obstacle }
+import ./hops { Hop, Pair }
+import ./links { Case }
+import ./surveys { Gap }
+import ./units { metres_text }
+import ./verdicts { Verdict }
+
+pub fn text(hop: Hop, verdict: Verdict) -> Text {
+  findings = match verdict {
+    :approved(lowest) => approval(hop, lowest)
+    :large_gaps(gaps) => gap_refusal(gaps)
+    :nothing_passes(highest) => pair_refusal(hop, highest)
+  }
+
+  // A name from a file mustn't be able to start a line of its own, or to control the terminal.
+  (heading(hop) + findings).map(line => "{printf.replace_control_chars(line)}\n").join("")
+}
+
+fn heading(hop: Hop) -> List<Text> {
+  link = hop.link
+  frequency = link.radio.frequency_ghz.text().without_trailing_zeros()
+  [
+    "{link.tower_a.name} to {link.tower_b.name}: {metres_text(hop.survey.length)} at {frequency} GHz",
+    "Survey: {hop.survey.points.size} points, which may be up to {metres_text(link.max_gap_m)} apart",
+    "",
+  ]
+}
+
+fn approval(hop: Hop, lowest: [Pair]) -> List<Text> {
+  var lines: List<Text> = [
+    "APPROVED: {lowest.size.with_noun("choice", "choices")} of lowest heights.",
+  ]
+  for pair in lowest { lines += [""] + pair_details(hop, pair) }
+  lines
+}
+
+fn gap_refusal(gaps: [Gap]) -> List<Text> {
+  count = gaps.size.with_noun("large gap", "large gaps")
+  var lines: List<Text> = ["NOT APPROVED: the survey has {count} to fill in."]
+  for gap in gaps {
+    lines.push(
+      "  {metres_text(gap.from)} to {metres_text(gap.to)} ({metres_text(gap.to - gap.from)})"
+    )
+  }
+
+  lines
+}
+
+fn pair_refusal(hop: Hop, highest: Pair) -> List<Text> {
+  ["NOT APPROVED: no pair of free mounts passes every case. The highest fails like this:", ""]
+    + pair_details(hop, highest)
+}
+
+fn pair_details(hop: Hop, pair: Pair) -> List<Text> {
+  link = hop.link
+  var lines: List<Text> = [
+    "{link.tower_a.name} {metres_text(pair.a)}, {link.tower_b.name} {metres_text(pair.b)}",
+    "  Limiting obstacle: {limiting_obstacle(hop, pair)}",
+    "  Free-space loss: {pair.span.free_space_loss} dB",
+  ]
+  for line in case_table(hop, pair).lines() { lines.push("  {line}") }
+  lines
+}
+
+fn limiting_obstacle(hop: Hop, pair: Pair) -> Text {
+  case = hop.tightest_case(pair)
+  obstacle = hop.tightest(pair, case)
+  spare = obstacle.spare(pair.beam, case)
+  room = if spare >= 0 { "{spare} m to spare" } else { "{-spare} m too little room" }
+  "{place(obstacle)}, with {room} ({case.name})"
+}
+
+fn case_table(hop: Hop, pair: Pair) -> Text {
+  var rows: List<List<Text>> = [["Case", "Margin", "Needs", "Clearance", "Needs", "Over", "Result"]]
+  for case in hop.link.cases { rows.push(case_row(hop, pair, case)) }
+  unicode.format_table(rows, [:left, :right, :right, :right, :right])
+}
+
+fn case_row(hop: Hop, pair: Pair, case: Case) -> List<Text> {
+  obstacle = hop.tightest(pair, case)
+  [
+    case.name,
+    // The estimate of diffraction means little for a beam that runs through a hill.
+    if hop.is_in_sight(pair, case) { "{hop.margin(pair, case)} dB" } else { "blocked" },
+    "{case.min_margin_db} dB",
+    "{obstacle.clearance(pair.beam, case.k_factor)} m",
+    "{obstacle.clear_zone(case.zone_fraction)} m",
+    place(obstacle),
+    outcome(hop.is_clear(pair, case), hop.has_signal(pair, case)),
+  ]
+}
+
+table outcome(is_clear: Bool, has_signal: Bool) -> Str {
+  true  | true  => "passes"
+  true  | false => "weak signal"
+  false | true  => "obstructed"
+  false | false => "obstructed, weak signal"
+}
+
+fn place(obstacle: Obstacle) -> Text {
+  point = obstacle.point
+  kind = if point.trees > 0 { "trees" } else { "ground" }
+  "{if point.name.is_empty() { kind } else { point.name }} at {metres_text(point.distance)}"
+}
