@@ -57,5 +57,42 @@ pub fn Obstacle.clear_zone(self, fraction: ZoneFraction) -> Metres {
 
 // The clearance beyond what the case needs. It's negative if the obstacle is inside the clear zone.
 pub fn Obstacle.spare(self, beam: Beam, case: Case) -> Metres {
+  // Rounding never makes a blocked beam look clear, and never refuses one with 3 mm to spare.
+  claim if result >= 0 { @leaves_room(0, beam, case) }
+  claim if @leaves_room(3, beam, case) { result >= 0 }
+
+  spec path = @length.units
+  spec near = @point.distance.units
+  spec diameter = 12_742 * case.k_factor.units
+  spec weighted = beam.at_a.units * (path - near) + beam.at_b.units * near
+  proof rounding_scales(-weighted, path, -beam.altitude_over(self).units, diameter)
+  proof rounding_scales(near * (path - near), diameter, @earth_bulge(case.k_factor).units, path)
+  proof rounding_scales(
+    @zone_radius.units * case.zone_fraction.units,
+    1_000_000,
+    @clear_zone(case.zone_fraction).units,
+    path * diameter,
+  )
+
   @clearance(beam, case.k_factor) - @clear_zone(case.zone_fraction)
+}
+
+// Whether beam >= ground + trees + bulge + zone + extra, with nothing rounded. Each term is in
+// millimetres, and both sides are multiplied by all three denominators.
+spec fn Obstacle.leaves_room(self, extra_mm: Int, beam: Beam, case: Case) -> Bool {
+  path = @length.units
+  near = @point.distance.units
+  diameter = 12_742 * case.k_factor.units
+  million = 1_000_000
+  centre = (beam.at_a.units * (path - near) + beam.at_b.units * near) * diameter * million
+  solid = (@point.ground.units + @point.trees.units + extra_mm) * path * diameter * million
+  bulge = near * (path - near) * path * million
+  zone = @zone_radius.units * case.zone_fraction.units * path * diameter
+  centre >= solid + bulge + zone
+}
+
+// The bounds on a quotient that's rounded up still hold over a larger common denominator.
+proof fn rounding_scales(dividend: Int, divisor: Int, quotient: Int, scale: Int) {
+  require scale > 0, (quotient - 1) * divisor < dividend <= quotient * divisor
+  claim (quotient - 1) * divisor * scale < dividend * scale <= quotient * divisor * scale
 }

@@ -20,8 +20,30 @@ pub type Hop {
   pub readonly obstacles: List<Obstacle>,
   pub readonly pairs: List<Pair>,
 }
+  // The pairs are those of the free mounts: no others, and none left out.
+  claim every pair in @pairs { is_on_free_mounts(pair, @link, @survey) }
+  claim every a in @link.tower_a.free_mounts_m {
+    every b in @link.tower_b.free_mounts_m {
+      any pair in @pairs { pair.a == a and pair.b == b }
+    }
+  }
+
+  // Every surveyed point is an obstacle.
+  claim @obstacles.size == @survey.points.size
+  claim every i, obstacle in @obstacles {
+    obstacle.point == @survey.points[i] and obstacle.length == @survey.length
+  }
+
+pub spec fn is_on_free_mounts(pair: Pair, link: Link, survey: Survey) -> Bool {
+  link.tower_a.free_mounts_m.has(pair.a)
+    and link.tower_b.free_mounts_m.has(pair.b)
+    and pair.beam.at_a == survey.points[0].ground + pair.a
+    and pair.beam.at_b == survey.points[survey.points.size - 1].ground + pair.b
+}
 
 pub fn Hop.measure(take link: Link, take survey: Survey) -> Hop {
+  claim result.link == old link and result.survey == old survey
+
   obstacles = measure_obstacles(link, survey)
   pairs = measure_pairs(link, survey)
   Hop { link, survey, obstacles, pairs }
@@ -59,6 +81,11 @@ fn Hop.worst_diffraction(self, pair: Pair, case: Case) -> Decibels {
 
 // The obstacle with the least room to spare. Of several that tie, it's the one nearest tower A.
 pub fn Hop.tightest(self, pair: Pair, case: Case) -> Obstacle {
+  claim @obstacles.has(result)
+  claim every other in @obstacles {
+    result.spare(pair.beam, case) <= other.spare(pair.beam, case)
+  }
+
   @obstacles.min_by(obstacle => obstacle.spare(pair.beam, case)) else panic("a survey has points")
 }
 

@@ -1,5 +1,5 @@
 // Whether a hop is approved, and with which pairs of mounts.
-import ./hops { Hop, Pair }
+import ./hops { Hop, Pair, is_on_free_mounts }
 import ./surveys { Gap }
 
 pub type Verdict =
@@ -30,6 +30,16 @@ pub fn decide(hop: Hop) -> Verdict {
   // Something is listed, and all that's listed passes.
   claim if result is :approved(lowest) {
     lowest.size > 0 and every listed in lowest { hop.pairs.has(listed) and hop.passes(listed) }
+  }
+
+  // Nobody is sent to a mount that's taken, or given a link that fails in one of their cases.
+  claim if result is :approved(lowest) {
+    every listed in lowest {
+      is_on_free_mounts(listed, hop.link, hop.survey) and every case in hop.link.cases {
+        hop.margin(listed, case) >= case.min_margin_db
+          and every obstacle in hop.obstacles { obstacle.spare(listed.beam, case) >= 0 }
+      }
+    }
   }
 
   // No passing pair could replace a listed one.
