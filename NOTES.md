@@ -1,7 +1,7 @@
 # Notes
 
 ## Open questions
-- **How large is a large survey gap?** The spec gives no figure. Here it's more than 100 m between two rows, unless the link file sets `max_gap_m`. The report prints the limit that it used. Should there be a ceiling that an engineer can't raise?
+- **How large is a large survey gap?** The spec gives no figure. Here it's more than 100 m between two rows, or more than a twentieth of the path, unless the link file sets `max_gap_m`. The report prints the limit that it used. Should there be a ceiling that an engineer can't raise?
 - **What stands between two survey rows?** Nothing is assumed, and clearance is worked out at the rows alone. So every crest and tall tree needs a row of its own.
 - **What is an atmospheric case?** Here it's a k-factor, the share of the first Fresnel zone to keep clear, a loss per kilometre for rain and gases, and the signal margin needed. The engineer supplies all four. No figures for Nigeria's climate are built in.
 

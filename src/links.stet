@@ -1,6 +1,6 @@
 // The link file: two towers, the radio that both of them use, and the atmospheric cases to check.
 import json { Json }
-import ./units { Decibels, Distance, Factor, Height, PathLength }
+import ./units { Decibels, Distance, Factor, Height, Metres, PathLength }
 
 pub type Name = Text where not it.is_blank(), "can't be blank"
 pub type Gigahertz = Factor where 0.3 <= it <= 300  // This is the microwave band.
@@ -17,7 +17,7 @@ pub type Cases = List<Case> where it.size > 0, "needs at least one case"
 
 pub data Link is Json {
   length_m: PathLength,
-  max_gap_m: Distance = 100,
+  max_gap_m: Distance?,
   tower_a: Tower,
   tower_b: Tower,
   radio: Radio,
@@ -44,3 +44,15 @@ pub data Case {
 
 // Unknown fields are refused, so that a misspelled one can't go unnoticed.
 pub fn Link.read(source: Str) -> Link { json.decode_strict<Link>(source) }
+
+// The longest stretch that may go unsurveyed. The default shrinks with a short path, which could
+// otherwise be approved with no rows but those at its towers.
+pub fn Link.gap_limit(self) -> Distance {
+  claim if @max_gap_m is some(chosen) {
+    result == chosen
+  } else {
+    result <= 100 and result * 20 <= @length_m
+  }
+
+  @max_gap_m else min(100, Metres.units(@length_m.units / 20))
+}

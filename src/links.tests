@@ -14,8 +14,12 @@ test "numbers are read exactly" {
 }
 
 test "the gap limit is 100 m unless the file sets one" {
-  expect Link.read(samples.link_json()).max_gap_m == 500
-  expect Link.read(samples.link_json().replace(`"max_gap_m": 500,`, "")).max_gap_m == 100
+  expect Link.read(samples.link_json()).gap_limit() == 500
+  expect Link.read(samples.link_json().replace(`"max_gap_m": 500,`, "")).gap_limit() == 100
+}
+
+test "a short path's default gap limit is a twentieth of its length" {
+  expect Link { ..samples.link([1], [1]), length_m: 300, max_gap_m: none }.gap_limit() == 15
 }
 
 test "a file may begin with a byte-order mark" {

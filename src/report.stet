@@ -24,7 +24,7 @@ fn heading(hop: Hop) -> List<Text> {
   frequency = link.radio.frequency_ghz.text().without_trailing_zeros()
   [
     "{link.tower_a.name} to {link.tower_b.name}: {metres_text(hop.survey.length)} at {frequency} GHz",
-    "Survey: {hop.survey.points.size} points, which may be up to {metres_text(link.max_gap_m)} apart",
+    "Survey: {hop.survey.points.size} points, which may be up to {metres_text(link.gap_limit())} apart",
     "",
   ]
 }

@@ -22,7 +22,7 @@ spec fn is_staircase(pairs: [Pair]) -> Bool {
 
 pub fn decide(hop: Hop) -> Verdict {
   // A large gap always prevents approval. Without one, any passing pair is enough.
-  claim (result is :large_gaps(_)) == hop.survey.has_gap_over(hop.link.max_gap_m)
+  claim (result is :large_gaps(_)) == hop.survey.has_gap_over(hop.link.gap_limit())
   claim if result is :nothing_passes(_) {
     every pair in hop.pairs { not hop.passes(pair) }
   }
@@ -63,7 +63,7 @@ pub fn decide(hop: Hop) -> Verdict {
   // No pair is listed twice.
   claim if result is :approved(lowest) { is_staircase(lowest) }
 
-  gaps = hop.survey.gaps_over(hop.link.max_gap_m)
+  gaps = hop.survey.gaps_over(hop.link.gap_limit())
   if not gaps.is_empty() { return :large_gaps(gaps) }
   pairs = hop.pairs.sorted_by(pair => (pair.a, pair.b))
   lowest = lowest_passing(hop, pairs)

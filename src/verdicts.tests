@@ -34,3 +34,8 @@ test "a large gap prevents approval, however high the dishes are" {
   expect decide(samples.hop(link))
     == :large_gaps([Gap { from: 0, to: 5000 }, Gap { from: 5000, to: 10_000 }])
 }
+
+test "a short path isn't approved on the rows at its towers alone" {
+  link = Link { ..samples.link([10], [10]), length_m: 100, max_gap_m: none }
+  expect decide(samples.hop(link, "0,0,10,\n100,0,10,")) == :large_gaps([Gap { from: 0, to: 100 }])
+}
