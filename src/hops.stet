@@ -64,6 +64,8 @@ fn measure_pairs(link: Link, survey: Survey) -> List<Pair> {
 
 // How far the received signal is above the radio's threshold.
 pub fn Hop.margin(self, pair: Pair, case: Case) -> Decibels {
+  claim never panics
+
   gain = @link.tower_a.dish_gain_dbi + @link.tower_b.dish_gain_dbi
   on_towers = tower_loss(@link.tower_a, pair.a) + tower_loss(@link.tower_b, pair.b)
   on_path = pair.span.free_space_loss + pair.span.air_loss(case) + @worst_diffraction(pair, case)
@@ -108,5 +110,14 @@ pub fn Hop.has_signal(self, pair: Pair, case: Case) -> Bool {
 }
 
 pub fn Hop.passes(self, pair: Pair) -> Bool {
+  // Nothing but a lack of room or of signal fails a pair.
+  claim result == every case in @link.cases {
+    @margin(pair, case) >= case.min_margin_db
+      and every obstacle in @obstacles { obstacle.spare(pair.beam, case) >= 0 }
+  }
+
+  // No number that the files allow can overflow.
+  claim never panics
+
   @link.cases.all(case => @is_clear(pair, case) and @has_signal(pair, case))
 }

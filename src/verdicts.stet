@@ -89,7 +89,11 @@ fn lowest_passing(hop: Hop, pairs: [Pair]) -> List<Pair> {
   var lowest = List<Pair>()
   for at, pair in pairs {
     invariant every listed in lowest { pairs[..at].has(listed) and hop.passes(listed) }
+
+    // The last one listed has the lowest b of all.
     invariant is_staircase(lowest)
+
+    // A passing pair is only skipped for one that's at least as good.
     invariant every seen in pairs[..at] {
       if hop.passes(seen) {
         any listed in lowest { is_no_higher(listed, seen) }
