@@ -12,3 +12,16 @@
 4. No choice is hidden from me: a pair that passes is listed, or else one that's no higher at either end is.
 5. A survey with a large gap is never approved, and nor is one that stops short of a tower.
 6. Rounding never makes a blocked beam look clear.
+
+## Other rules
+- A clearance, a margin or a gap that exactly equals its limit is accepted.
+- A survey with a large gap gets no pairs at all, even provisional ones.
+- Pairs are listed from the lowest on tower A. Mounts may be given in any order, and a repeated one counts once.
+- Trees in a tower's own row count, so a dish has to be at least as high as they are.
+- Of obstacles that tie, the earliest case's is named, and within a case the one nearest tower A.
+- A case whose line of sight is blocked shows "blocked" in place of a margin.
+- A survey row that's out of order, repeats a distance or has a blank height is bad input. Other columns are ignored.
+- A tower with no free mount, a link with no cases and an unknown field in the link file are bad input.
+- Survey figures are rounded to the nearest millimetre as they're read. The link file may have 3 decimal places for metres, 2 for decibels and 6 for the rest.
+- Each loss is rounded up to 0.01 dB.
+- A number outside its range is bad input: paths are 1 m to 1,000 km, ground −500 to 9,000 m, trees and mounts 0 to 1,000 m, frequency 0.3 to 300 GHz, k 0.01 to 1,000,000 and the zone fraction 0 to 10. Powers and gains are within ±1,000, and losses and needed margins 0 to 1,000.

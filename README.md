@@ -1,2 +1,71 @@
 # Microwave Dish Heights
-Finds the lowest workable mounting heights for a radio link between two towers.
+Finds the lowest workable mounting heights for a radio link between two towers, allowing for terrain, trees, the earth's curve and the clear zone that a beam needs. It lists each lowest pair of free mounts, with its signal margins and the obstacle that limits it.
+
+## Running it
+It needs Linux with the GNU C library, whose `hypot`, `sqrt` and `log10` it calls, and a C compiler to build. If you move the program, keep the folder main.foreign beside it.
+
+    stet build
+    tmp/main example/link.json example/survey.csv
+
+The example's figures are made up. [Its report](example/report.txt) begins:
+
+    Moniya to Ijaye: 12000 m at 7.5 GHz
+    Survey: 25 points, which may be up to 500 m apart
+
+    APPROVED: 3 choices of lowest heights.
+
+    Moniya 30 m, Ijaye 42 m
+      Limiting obstacle: teak plantation at 3000 m, with 0.176 m to spare (standard)
+      Free-space loss: 131.54 dB
+      Case             Margin     Needs  Clearance    Needs  Over                       Result
+      standard       33.83 dB  30.00 dB    9.660 m  9.484 m  teak plantation at 3000 m  passes
+      subrefraction  33.83 dB  20.00 dB    7.012 m  5.691 m  teak plantation at 3000 m  passes
+      heavy rain     15.95 dB  10.00 dB    9.660 m  5.691 m  teak plantation at 3000 m  passes
+
+*Margin* is how far the received signal is above the radio's threshold. *Clearance* runs from the top of that case's tightest obstacle up to the centre of the beam. The *limiting obstacle* has the fewest metres to spare in any case.
+
+The exit code is 0 if the link is approved, 1 if it isn't, 2 for bad input and 3 if the report couldn't be written. A refusal lists the survey's large gaps, or else shows how the highest pair fails.
+
+## What you supply
+**The link** is JSON, like [example/link.json](example/link.json). Every field but `max_gap_m` is required.
+
+| In | Field | Meaning |
+|-|-|-|
+| the file | `length_m` | Distance on the map from tower A to tower B |
+| | `max_gap_m` | Longest stretch allowed between survey rows. The default is 100 m, or a twentieth of the path if that's less |
+| `tower_a`, `tower_b` | `name` | |
+| | `free_mounts_m` | Heights above the ground where a dish's centre can go |
+| | `dish_gain_dbi` | The dish's gain |
+| | `fixed_loss_db` | Loss that doesn't depend on height, as in connectors and radomes |
+| | `feeder_db_per_m` | Feeder loss for each metre of height, or 0 if the radio is on the dish |
+| `radio` | `frequency_ghz`, `transmit_dbm`, `threshold_dbm` | Used for both directions. If they differ, run each one |
+| each of `cases` | `name` | |
+| | `k_factor` | Effective earth radius factor, such as 1.333 |
+| | `zone_fraction` | Share of the first Fresnel zone's radius to keep clear, such as 0.6 |
+| | `air_db_per_km` | Loss to rain and gases, averaged over the whole path |
+| | `min_margin_db` | Margin needed after all losses |
+
+**The survey** is CSV, like [example/survey.csv](example/survey.csv), with the columns `distance_m` (from tower A), `ground_m` (above sea level), `trees_m` (above the ground) and, if you like, `name`. Rows go in order from 0 to `length_m`, and the first and last give the ground at the towers. Clearance is checked at the rows alone, so give every crest and tall tree a row. Count buildings and expected growth in `trees_m`.
+
+## How it's worked out
+For a point that's d1 from one tower and d2 from the other, at wavelength λ:
+
+| | |
+|-|-|
+| Earth's bulge | d1 d2 / (2 k × 6371 km) |
+| First Fresnel zone's radius, F | sqrt(λ d1 d2 / (d1 + d2)) |
+| Free-space loss | 20 log10(4π hypot(length, difference in altitude) / λ) dB |
+| Diffraction loss | 10 − 20 clearance / F dB at the worst point, if that's positive |
+
+The diffraction loss is ITU-R P.530's rough estimate for average terrain. Reflections and multipath fading aren't modelled, so allow for them in `min_margin_db`.
+
+## What's proved, and what's tested
+These are proved of the verdict, for any link and survey that have been read:
+- Only free mounts are listed.
+- In every case, each listed pair keeps its clear zone above every surveyed point, and its estimated margin is at least what's needed.
+- No listed pair could be replaced by a passing pair that's lower at one end and no higher at the other.
+- Unless the survey has a large gap, each passing pair of free mounts is listed, or else one that's no higher at either end is.
+- A survey reaches both towers, and one with a gap over the limit is never approved.
+- Given the zone's radius, rounding never makes an obstacle look clear, and never refuses one that has 3 mm to spare.
+
+The zone's radius and the signal estimate themselves are only tested, against handbook figures and a separate model (src/model.tests). Nothing is proved about the C library, whose answers are checked on every call to be finite and in range. Reading the files, choosing which case's obstacle is the limiting one, the report and the exit codes are only tested too.
