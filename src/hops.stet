@@ -4,7 +4,7 @@ import ./clearance { Beam, Obstacle }
 import ./links { Case, Link }
 import ./losses { Span, diffraction_loss, tower_loss }
 import ./surveys { Survey }
-import ./units { Decibels, Height }
+import ./units { Decibels, Height, Metres }
 
 // A mount on tower A, one on tower B, and the beam between them.
 pub data Pair { a: Height, b: Height, beam: Beam, span: Span }
@@ -88,16 +88,41 @@ pub fn Hop.tightest(self, pair: Pair, case: Case) -> Obstacle {
     result.spare(pair.beam, case) <= other.spare(pair.beam, case)
   }
 
+  claim every other in @obstacles {
+    if other.point.distance < result.point.distance {
+      result.spare(pair.beam, case) < other.spare(pair.beam, case)
+    }
+  }
+
   @obstacles.min_by(obstacle => obstacle.spare(pair.beam, case)) else panic("a survey has points")
 }
 
 // The case with the least room to spare. Of several that tie, it's the first.
 pub fn Hop.tightest_case(self, pair: Pair) -> Case {
-  @link.cases.min_by(case => @tightest(pair, case).spare(pair.beam, case))
-    else panic("a link has cases")
+  // Its tightest obstacle, which is the limiting one, has the least room of any in any case.
+  claim every case in @link.cases {
+    every obstacle in @obstacles {
+      @least_spare(pair, result) <= obstacle.spare(pair.beam, case)
+    }
+  }
+
+  claim any at, case in @link.cases {
+    case == result and every earlier in @link.cases[..at] {
+      @least_spare(pair, result) < @least_spare(pair, earlier)
+    }
+  }
+
+  @link.cases.min_by(case => @least_spare(pair, case)) else panic("a link has cases")
+}
+
+fn Hop.least_spare(self, pair: Pair, case: Case) -> Metres {
+  @tightest(pair, case).spare(pair.beam, case)
 }
 
 pub fn Hop.is_in_sight(self, pair: Pair, case: Case) -> Bool {
+  // A beam that's clear is never shown as blocked, in place of its margin.
+  claim if @is_clear(pair, case) { result }
+
   @obstacles.all(obstacle => obstacle.clearance(pair.beam, case.k_factor) >= 0)
 }
 

@@ -43,3 +43,30 @@ test "a name can't forge a line of the report" {
   link.tower_a.name = "x\nAPPROVED\x1b[8m"
   expect not report_on(link).lines().any(line => line.starts_with("APPROVED") or line.has('\x1b'))
 }
+
+test "of obstacles that tie, the one nearest tower A is named" {
+  rows = "0,0,0,\n4000,0,10,west\n6000,0,10,east\n10000,0,0,"
+  report = report_on(samples.link([30], [30]), rows)
+  expect report.contains("obstacle: west at 4000 m") and not report.contains("east")
+}
+
+test "of cases that tie, the earliest is named" {
+  var link = samples.link([30], [30])
+  link.cases = [
+    Case { ..samples.case(1, 0.5), name: "loose" },
+    Case { ..samples.case(1, 1), name: "dry" },
+    Case { ..samples.case(1, 1), name: "wet" },
+  ]
+  expect report_on(link).contains("obstacle: tree at 5000 m, with 9.379 m to spare (dry)")
+}
+
+test "a beam that just grazes a tree is in sight, and one that's a millimetre lower isn't" {
+  cases: List<Case> = [samples.case(1, 0)]
+  grazing = report_on(Link { ..samples.link([11.963], [11.963]), cases })
+  expect grazing.contains("with 0.000 m to spare")
+  expect grazing.contains("17.55 dB  0.00 dB    0.000 m  0.000 m  tree at 5000 m  passes")
+
+  lower = report_on(Link { ..samples.link([11.962], [11.962]), cases })
+  expect lower.contains("with 0.001 m too little room")
+  expect lower.contains("blocked  0.00 dB   -0.001 m  0.000 m  tree at 5000 m  obstructed\n")
+}
