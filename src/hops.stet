@@ -20,6 +20,9 @@ pub type Hop {
   pub readonly obstacles: List<Obstacle>,
   pub readonly pairs: List<Pair>,
 }
+  // The survey is of the whole link, so it doesn't stop short of tower B.
+  claim @survey.length == @link.length_m
+
   // The pairs are those of the free mounts: no others, and none left out.
   claim every pair in @pairs { is_on_free_mounts(pair, @link, @survey) }
   claim every a in @link.tower_a.free_mounts_m {
@@ -42,6 +45,7 @@ pub spec fn is_on_free_mounts(pair: Pair, link: Link, survey: Survey) -> Bool {
 }
 
 pub fn Hop.measure(take link: Link, take survey: Survey) -> Hop {
+  proved require survey.length == link.length_m
   claim result.link == old link and result.survey == old survey
 
   obstacles = measure_obstacles(link, survey)

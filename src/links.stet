@@ -51,7 +51,9 @@ pub fn Link.gap_limit(self) -> Distance {
   claim if @max_gap_m is some(chosen) {
     result == chosen
   } else {
-    result <= 100 and result * 20 <= @length_m
+    result <= 100
+      and result * 20 <= @length_m
+      and (result == 100 or (result.units + 1) * 20 > @length_m.units)
   }
 
   @max_gap_m else min(100, Metres.units(@length_m.units / 20))

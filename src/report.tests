@@ -70,3 +70,17 @@ test "a beam that just grazes a tree is in sight, and one that's a millimetre lo
   expect lower.contains("with 0.001 m too little room")
   expect lower.contains("blocked  0.00 dB   -0.001 m  0.000 m  tree at 5000 m  obstructed\n")
 }
+
+test "every large gap is listed, and no other" {
+  link = Link { ..samples.link([30], [30]), max_gap_m: 1000 }
+  rows = [0, 1500, 2500, 4000, 6000, 6001, 10_000].map(distance => "{distance},0,0,").join("\n")
+  refusal = """
+    NOT APPROVED: the survey has 4 large gaps to fill in.
+      0 m to 1500 m (1500 m)
+      2500 m to 4000 m (1500 m)
+      4000 m to 6000 m (2000 m)
+      6001 m to 10000 m (3999 m)
+
+    """
+  expect report_on(link, rows).ends_with(refusal)
+}

@@ -27,6 +27,14 @@ pub fn decide(hop: Hop) -> Verdict {
     every pair in hop.pairs { not hop.passes(pair) }
   }
 
+  // A refusal lists exactly the large gaps, or else shows the highest free mount on each tower.
+  claim if result is :large_gaps(listed) { hop.survey.are_gaps_over(hop.link.gap_limit(), listed) }
+  claim if result is :nothing_passes(highest) {
+    hop.pairs.has(highest)
+      and every a in hop.link.tower_a.free_mounts_m { a <= highest.a }
+      and every b in hop.link.tower_b.free_mounts_m { b <= highest.b }
+  }
+
   // Something is listed, and all that's listed passes.
   claim if result is :approved(lowest) {
     lowest.size > 0 and every listed in lowest { hop.pairs.has(listed) and hop.passes(listed) }
