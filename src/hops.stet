@@ -68,6 +68,24 @@ fn measure_pairs(link: Link, survey: Survey) -> List<Pair> {
 
 // How far the received signal is above the radio's threshold.
 pub fn Hop.margin(self, pair: Pair, case: Case) -> Decibels {
+  // Each gain and loss counts once.
+  claim result
+    == @link.radio.transmit_dbm
+      - @link.radio.threshold_dbm
+      + @link.tower_a.dish_gain_dbi
+      - tower_loss(@link.tower_a, pair.a)
+      + @link.tower_b.dish_gain_dbi
+      - tower_loss(@link.tower_b, pair.b)
+      - pair.span.free_space_loss
+      - pair.span.air_loss(case)
+      - @worst_diffraction(pair, case)
+
+  // It never promises more signal than gets past any one obstacle.
+  claim every obstacle in @obstacles {
+    (result.units + diffraction_loss(obstacle, pair.beam, case.k_factor).units) * 10.power(10)
+      <= exact_open_margin(@link, pair, case)
+  }
+
   claim never panics
 
   gain = @link.tower_a.dish_gain_dbi + @link.tower_b.dish_gain_dbi
@@ -76,9 +94,31 @@ pub fn Hop.margin(self, pair: Pair, case: Case) -> Decibels {
   @link.radio.transmit_dbm + gain - on_towers - on_path - @link.radio.threshold_dbm
 }
 
+// The margin with nothing in the way, in units of 1e-12 dB so that no product has to be rounded.
+spec fn exact_open_margin(link: Link, pair: Pair, case: Case) -> Int {
+  radio = link.radio.transmit_dbm.units - link.radio.threshold_dbm.units
+  dishes = link.tower_a.dish_gain_dbi.units + link.tower_b.dish_gain_dbi.units
+  fixed = link.tower_a.fixed_loss_db.units + link.tower_b.fixed_loss_db.units
+  feeders = pair.a.units * link.tower_a.feeder_db_per_m.units
+    + pair.b.units * link.tower_b.feeder_db_per_m.units
+  air = pair.span.length.units * case.air_db_per_km.units
+  (radio + dishes - fixed - pair.span.free_space_loss.units) * 10.power(10) - feeders * 1000 - air
+}
+
 fn Hop.worst_diffraction(self, pair: Pair, case: Case) -> Decibels {
+  claim every obstacle in @obstacles {
+    diffraction_loss(obstacle, pair.beam, case.k_factor) <= result
+  }
+
+  claim any obstacle in @obstacles {
+    diffraction_loss(obstacle, pair.beam, case.k_factor) == result
+  }
+
   var worst: Decibels = 0
   for obstacle in @obstacles {
+    invariant worst == 0
+      or any other in @obstacles { diffraction_loss(other, pair.beam, case.k_factor) == worst }
+
     worst = max(worst, diffraction_loss(obstacle, pair.beam, case.k_factor))
   }
 

@@ -44,6 +44,12 @@ test "the margin counts every gain and loss" {
   expect hop.margin(hop.pairs[0], rain) == 13.45  // 27.55 + 4 - 2.2 - 2.9 - 3 - 10
 }
 
+test "only the worst obstacle's diffraction counts, wherever it stands" {
+  link = samples.link([11.963], [11.963])  // This grazes the tree, and nearly grazes the bushes.
+  hop = samples.hop(link, "0,0,0,\n2000,0,9,bush\n5000,0,10,tree\n8000,0,9,bush\n10000,0,0,")
+  expect hop.margin(hop.pairs[0], samples.case(1, 0)) == 17.55
+}
+
 test "a dish can't be among the trees at its own tower" {
   rows = each("0,100,20,\n10000,100,0,", "0,100,0,\n10000,100,20,")
   expect not first_pair_passes(samples.link([19], [19]), rows)

@@ -3,7 +3,7 @@ import math { pi }
 import ./clearance { Beam, Obstacle }
 import ./libm { Libm }
 import ./links { Case, Gigahertz, KFactor, Tower }
-import ./units { Decibels, Height, Metres, PathLength, wavelength }
+import ./units { Decibels, Height, Metres, PathLength, is_rounded_up, wavelength }
 
 const grazing_loss: Decibels = 10
 
@@ -24,12 +24,20 @@ pub fn Span.measure(path: PathLength, beam: Beam, frequency: Gigahertz) -> Span 
 }
 
 pub fn Span.air_loss(self, case: Case) -> Decibels {
+  claim is_rounded_up(result.units, 100 * @length.units * case.air_db_per_km.units, 10.power(12))
+
   // Millimetres times millionths of a dB per kilometre are 1e-12 dB.
   Decibels.units((@length.units * case.air_db_per_km.units).ceil_div(10_000_000_000))
 }
 
 // The feeder runs from the ground up to the dish, so a higher dish can get a weaker signal.
 pub fn tower_loss(tower: Tower, mount: Height) -> Decibels {
+  claim is_rounded_up(
+    result.units - tower.fixed_loss_db.units,
+    100 * mount.units * tower.feeder_db_per_m.units,
+    10.power(9),
+  )
+
   // Millimetres times millionths of a dB per metre are 1e-9 dB.
   feeder = Decibels.units((mount.units * tower.feeder_db_per_m.units).ceil_div(10_000_000))
   tower.fixed_loss_db + feeder
@@ -38,6 +46,15 @@ pub fn tower_loss(tower: Tower, mount: Height) -> Decibels {
 // ITU-R P.530's estimate for average terrain: 10 dB for a beam that grazes the obstacle, falling to
 // nothing once half of the zone's radius is clear.
 pub fn diffraction_loss(obstacle: Obstacle, beam: Beam, k_factor: KFactor) -> Decibels {
+  // It's 10 - 20 * clearance / radius if that's positive, and nothing where the zone has no width.
+  spec zone = obstacle.zone_radius.units
+  spec loss_times_zone = 10 * zone - 20 * obstacle.clearance(beam, k_factor).units
+  claim if zone > 0 and loss_times_zone > 0 {
+    is_rounded_up(result.units, 100 * loss_times_zone, zone)
+  } else {
+    result == 0
+  }
+
   radius = obstacle.zone_radius
   shortfall = radius - obstacle.clearance(beam, k_factor) * 2
   if radius == 0 or shortfall <= 0 { return 0 }

@@ -16,6 +16,11 @@ pub type Elevation = Metres where -500 <= it <= 9000
 // Of a tree or a dish, above the ground.
 pub type Height = Metres where 0 <= it <= 1000
 
+// Whether `rounded` is the least whole number that isn't below dividend / divisor.
+pub spec fn is_rounded_up(rounded: Int, dividend: Int, divisor: Int) -> Bool {
+  (rounded - 1) * divisor < dividend <= rounded * divisor
+}
+
 const light_metres_per_nanosecond = 0.299_792_458
 
 // In metres.
