@@ -2,8 +2,9 @@
 // millimetre in the direction that leaves less room.
 import ./libm { Libm }
 import ./links { Case, Gigahertz, KFactor, ZoneFraction }
+import ./roots { is_root_rounded_up, root_rounded_up }
 import ./surveys { Point }
-import ./units { Distance, Metres, PathLength, wavelength }
+import ./units { Distance, Metres, PathLength, light_metres_per_second, wavelength }
 
 const earth_radius_km = 6371
 
@@ -20,13 +21,26 @@ pub type ZoneRadius = Metres where 0 <= it <= 500
 pub data Obstacle { point: Point, length: PathLength, zone_radius: ZoneRadius }
   where point.distance <= length
 
+// The radius is sqrt(wavelength * d1 * d2 / length), rounded up. In millimetres, the wavelength is
+// 299,792,458 over the frequency in millionths of a gigahertz.
+pub spec fn Obstacle.has_zone_of(self, frequency: Gigahertz) -> Bool {
+  near = @point.distance.units
+  far = @length.units - near
+  is_root_rounded_up(@zone_radius.units, 299_792_458 * near * far, frequency.units * @length.units)
+}
+
 pub fn Obstacle.measure(point: Point, length: PathLength, frequency: Gigahertz) -> Obstacle {
   require point.distance <= length
+  claim result.has_zone_of(frequency)
 
-  from_a = F64(point.distance)
-  to_b = F64(length - point.distance)
-  radius = Libm.sqrt(wavelength(frequency) * from_a * to_b / F64(length))
-  zone_radius = Metres.from_float(radius, :ceiling) else panic("a zone's radius is under 500 m")
+  from_a = point.distance
+  to_b = length - point.distance
+  estimate = Libm.sqrt(wavelength(frequency) * F64(from_a) * F64(to_b) / F64(length))
+  zone_radius = root_rounded_up(
+    estimate,
+    i128(light_metres_per_second) * from_a.units * to_b.units,
+    frequency.units * length.units,
+  ) else panic("the C library's sqrt is right")
   Obstacle { point, length, zone_radius }
 }
 

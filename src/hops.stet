@@ -37,6 +37,10 @@ pub type Hop {
     obstacle.point == @survey.points[i] and obstacle.length == @survey.length
   }
 
+  // Each zone is that of the link's radio, and each span that of its own pair.
+  claim every obstacle in @obstacles { obstacle.has_zone_of(@link.radio.frequency_ghz) }
+  claim every pair in @pairs { pair.span.has_length_of(@survey.length, pair.beam) }
+
 pub spec fn is_on_free_mounts(pair: Pair, link: Link, survey: Survey) -> Bool {
   link.tower_a.free_mounts_m.has(pair.a)
     and link.tower_b.free_mounts_m.has(pair.b)

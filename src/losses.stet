@@ -3,6 +3,7 @@ import math { pi }
 import ./clearance { Beam, Obstacle }
 import ./libm { Libm }
 import ./links { Case, Gigahertz, KFactor, Tower }
+import ./roots { is_root_rounded_up, root_rounded_up }
 import ./units { Decibels, Height, Metres, PathLength, is_rounded_up, wavelength }
 
 const grazing_loss: Decibels = 10
@@ -13,12 +14,22 @@ pub data Span {
   free_space_loss: Decibels where 0 <= it <= 250,
 }
 
+// The length is the distance between the beam's ends, rounded up.
+pub spec fn Span.has_length_of(self, path: PathLength, beam: Beam) -> Bool {
+  rise = beam.at_b.units - beam.at_a.units
+  is_root_rounded_up(@length.units, path.units * path.units + rise * rise, 1)
+}
+
 // The loss is that of ITU-R P.525.
 pub fn Span.measure(path: PathLength, beam: Beam, frequency: Gigahertz) -> Span {
-  length = Libm.hypot(F64(path), F64(beam.at_b - beam.at_a))
+  claim result.has_length_of(path, beam)
+
+  rise = beam.at_b - beam.at_a
+  length = Libm.hypot(F64(path), F64(rise))
   loss = 20.0 * Libm.log10(4.0 * pi * length / wavelength(frequency))
   Span {
-    length: Metres.from_float(length, :ceiling) else panic("a span is about as long as its path"),
+    length: root_rounded_up(length, path.units * path.units + rise.units * rise.units, 1)
+      else panic("the C library's hypot is right"),
     free_space_loss: Decibels.from_float(loss, :ceiling) else panic("the loss is under 250 dB"),
   }
 }

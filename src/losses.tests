@@ -15,6 +15,17 @@ test "a steep span is longer than its path" {
   expect Span.measure(800, beam, 1) == Span { length: 1000, free_space_loss: 92.45 }
 }
 
+test "a span is rounded up, though its slope is too slight for a float to show" {
+  expect Span.measure(150_000, Beam { at_a: 0, at_b: 0.001 }, 1).length == 150_000.001
+}
+
+test "free-space loss is rounded up" (path: PathLength, beam: Beam, frequency: Gigahertz) {
+  km = (F64(path).powi(2) + F64(beam.at_a - beam.at_b).powi(2)).sqrt() / 1000.0
+  exact = 92.447_783_221_883 + 20.0 * km.log10() + 20.0 * F64(frequency).log10()
+  noise = 1e-9
+  expect -noise <= F64(Span.measure(path, beam, frequency).free_space_loss) - exact <= 0.01 + noise
+}
+
 test "the shortest span and the longest can be worked out" {
   expect Span.measure(1, level_beam, 0.3).free_space_loss == 22
   longest = Span.measure(1_000_000, Beam { at_a: -500, at_b: 10_000 }, 300)

@@ -21,10 +21,10 @@ pub spec fn is_rounded_up(rounded: Int, dividend: Int, divisor: Int) -> Bool {
   (rounded - 1) * divisor < dividend <= rounded * divisor
 }
 
-const light_metres_per_nanosecond = 0.299_792_458
+pub const light_metres_per_second = 299_792_458
 
 // In metres.
-pub fn wavelength(gigahertz: Factor) -> F64 { light_metres_per_nanosecond / F64(gigahertz) }
+pub fn wavelength(gigahertz: Factor) -> F64 { F64(light_metres_per_second) / 1e9 / F64(gigahertz) }
 
 pub fn metres_text(length: Metres) -> Text { "{length.text().without_trailing_zeros()} m" }
 
