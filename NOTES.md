@@ -22,6 +22,7 @@
 - A case whose line of sight is blocked shows "blocked" in place of a margin.
 - A survey row that's out of order, repeats a distance or has a blank height is bad input. Other columns are ignored.
 - A tower with no free mount, a link with no cases and an unknown field in the link file are bad input.
-- Survey figures are rounded to the nearest millimetre as they're read. The link file may have 3 decimal places for metres, 2 for decibels and 6 for the rest.
+- Survey figures may have any number of decimal places. Trees and ground are rounded up to the millimetre, except that the ground under a tower is rounded down.
+- The link file may have 3 decimal places for metres, 2 for decibels and 6 for the rest.
 - Each loss is rounded up to 0.01 dB.
 - A number outside its range is bad input: paths are 1 m to 1,000 km, ground −500 to 9,000 m, trees and mounts 0 to 1,000 m, frequency 0.3 to 300 GHz, k 0.01 to 1,000,000 and the zone fraction 0 to 10. Powers and gains are within ±1,000, and losses and needed margins 0 to 1,000.

@@ -55,6 +55,18 @@ test "a dish can't be among the trees at its own tower" {
   expect not first_pair_passes(samples.link([19], [19]), rows)
 }
 
+test "a dish may be level with the trees at its tower, whatever ground they share" {
+  ground = each("100.0004", "100.0006")
+  expect first_pair_passes(samples.link([20], [20]), "0,{ground},20,\n10000,{ground},20,")
+}
+
+// A beam that's 11.963 m up halfway is 0.98 mm above the tree, before any rounding.
+test "a beam that's blocked by less than a millimetre fails" {
+  link = Link { ..samples.link([11.963], [11.963]), cases: [samples.case(1, 0)] }
+  expect first_pair_passes(link)
+  expect not first_pair_passes(link, "0,99.9996,0,\n5000,100.0004,10.0004,\n10000,99.9996,0,")
+}
+
 test "the tightest obstacle needn't be the tallest, and depends on the case" {
   hop = samples.hop(samples.link([30], [30]), "0,0,0,\n500,0,17,near\n5000,0,10,far\n10000,0,0,")
   expect hop.tightest(hop.pairs[0], samples.case(1.333, 1)).point.name == "near"

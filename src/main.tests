@@ -40,6 +40,14 @@ test "a hill that no pair clears isn't approved" with scenarios {
   })
 }
 
+test "a dish isn't approved a fraction of a millimetre below the trees" with scenarios {
+  survey = samples.survey_csv().replace("0,232,0,", "0,232,30.0004,")
+  with_files(samples.link_json(), survey, () => {
+    ran = run_command("link.json survey.csv")
+    expect ran.stdout.contains("APPROVED: 2 choices") and not ran.stdout.contains("Moniya 30 m")
+  })
+}
+
 test "a report that nobody got doesn't count as approval" with scenarios {
   with_files(samples.link_json(), samples.survey_csv(), () => {
     process = start_command("link.json survey.csv")

@@ -1,5 +1,6 @@
 // The survey: the ground and the trees along the path, from the foot of tower A to that of tower B.
 import csv
+import ./figures { Figure }
 import ./units { Distance, Elevation, Height, Metres, PathLength, metres_text }
 
 pub data Point { distance: Distance, ground: Elevation, trees: Height, name: Text }
@@ -24,25 +25,28 @@ pub fn Problem.message(self) -> Text {
   }
 }
 
-// These are floats because mapping tools export more decimal places than Metres has.
 data Row {
-  distance_m: F64 where 0.0 <= it <= 1_000_000.0,
-  ground_m: F64 where -500.0 <= it <= 9000.0,
-  trees_m: F64 where 0.0 <= it <= 1000.0,
+  distance_m: DistanceFigure,
+  ground_m: GroundFigure,
+  trees_m: TreesFigure,
   name: Text = "",
 }
 
+type DistanceFigure = Figure where it.is_within(0, 1_000_000), "must be 0.0 to 1000000.0"
+type GroundFigure = Figure where it.is_within(-500, 9000), "must be -500.0 to 9000.0"
+type TreesFigure = Figure where it.is_within(0, 1000), "must be 0.0 to 1000.0"
+
 Row is csv.Csv
 
-fn nearest_millimetre(metres: F64) -> Metres {
-  Metres.from_float(metres, :half_up) else panic("a row's numbers are in range")
-}
-
-fn Row.point(self) -> Point {
+// What may block the beam is rounded up. The ground at a tower lifts the beam, so it's rounded
+// down. That hides no trees there, since they stand on the same ground as the dish.
+fn Row.point(self, length: PathLength) -> Point {
+  distance = @distance_m.nearest
+  is_at_tower = distance == 0 or distance == length
   Point {
-    distance: nearest_millimetre(@distance_m),
-    ground: nearest_millimetre(@ground_m),
-    trees: nearest_millimetre(@trees_m),
+    distance,
+    ground: if is_at_tower { @ground_m.down() } else { @ground_m.up() },
+    trees: @trees_m.up(),
     name: @name,
   }
 }
@@ -55,7 +59,7 @@ pub fn Survey.read(source: Str, length: PathLength) -> Survey {
   var reader = csv.named_reader(source, ','), points = List<Point>()
   while reader.next() {
     row = reader.decode<Row>(csv.RecordOptions { allow_missing: ["name"], trim_cells: true })
-    point = row.point()
+    point = row.point(length)
     if point.distance > length { fail Problem.past_tower_b(reader.line) }
     if points.last() is some(previous) and point.distance <= previous.distance {
       fail Problem.out_of_order(reader.line)

@@ -1,16 +1,35 @@
 // Reads these rows as the survey of a path that's 300 m long.
 fn read_rows(rows: Str) -> Survey { Survey.read("distance_m,ground_m,trees_m\n{rows}", 300) }
 
-test "a spreadsheet's export is read, to the nearest millimetre" {
+test "a spreadsheet's export is read, to the millimetre" {
   survey = Survey.read(
     "\u{feff}name, trees_m,ground_m,distance_m,latitude\r\n"
       + "\"Ọ̀yọ́ road, east\", 12,231.45678,0,7.5\r\n,0,-2,299.9999,7.6\r\n",
     300,
   )
   expect survey.points == [
-    Point { distance: 0, ground: 231.457, trees: 12, name: "Ọ̀yọ́ road, east" },
+    Point { distance: 0, ground: 231.456, trees: 12, name: "Ọ̀yọ́ road, east" },
     Point { distance: 300, ground: -2, trees: 0, name: "" },
   ]
+}
+
+test "obstacles are rounded up, and the ground under a tower down" {
+  rest = each("0001", "0009", "00000000000000000001")
+  survey = read_rows("0,5.{rest},2.{rest}\n100,-5.{rest},2.{rest}\n200,5.{rest},0\n300,-5.{rest},0")
+  expect survey.points.map(point => (point.ground, point.trees))
+    == [(5, 2.001), (-5, 2.001), (5.001, 0), (-5.001, 0)]
+}
+
+test "a figure may be at the end of its range, but not beyond it" {
+  expect read_rows("0,-500,0\n300,9000,1000") succeeds
+  (column, row) = each(
+    ("distance_m", "-0.0001,5,0"),
+    ("ground_m", "0,-500.0001,0"),
+    ("ground_m", "0,9000.0001,0"),
+    ("trees_m", "0,5,-0.0001"),
+    ("trees_m", "0,5,1000.0001"),
+  )
+  expect read_rows("{row}\n300,5,0") fails csv.RecordError { column: named, .. } and named == column
 }
 
 test "a survey has to reach both towers, and go no further" {
