@@ -14,7 +14,7 @@
 6. Rounding never makes a blocked beam look clear.
 
 ## Other rules
-- A clearance, a margin or a gap that exactly equals its limit is accepted.
+- A clearance, a margin or a gap that exactly equals its limit, once rounded, is accepted.
 - A survey with a large gap gets no pairs at all, even provisional ones.
 - Pairs are listed from the lowest on tower A. Mounts may be given in any order, and a repeated one counts once.
 - Trees in a tower's own row count, so a dish has to be at least as high as they are.
@@ -23,6 +23,7 @@
 - A survey row that's out of order, repeats a distance or has a blank height is bad input. Other columns are ignored.
 - A tower with no free mount, a link with no cases and an unknown field in the link file are bad input.
 - Survey figures may have any number of decimal places. Trees and ground are rounded up to the millimetre, except that the ground under a tower is rounded down.
+- A row whose distance falls between two millimetres has to be clear wherever it might stand between them. For the rows' order, the gaps and the report, its distance is the nearest millimetre. If that's a tower's, the row is that tower's own and stands exactly there.
 - The link file may have 3 decimal places for metres, 2 for decibels and 6 for the rest.
 - Each loss is rounded up to 0.01 dB.
 - A number outside its range is bad input: paths are 1 m to 1,000 km, ground −500 to 9,000 m, trees and mounts 0 to 1,000 m, frequency 0.3 to 300 GHz, k 0.01 to 1,000,000 and the zone fraction 0 to 10. Powers and gains are within ±1,000, and losses and needed margins 0 to 1,000.

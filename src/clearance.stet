@@ -19,22 +19,22 @@ pub type ZoneRadius = Metres where 0 <= it <= 500
 
 // A survey point, with the radius of the first Fresnel zone above it.
 pub data Obstacle { point: Point, length: PathLength, zone_radius: ZoneRadius }
-  where point.distance <= length
+  where point.is_on_path(length)
 
 // The radius is sqrt(wavelength * d1 * d2 / length), rounded up. In millimetres, the wavelength is
 // 299,792,458 over the frequency in millionths of a gigahertz.
 pub spec fn Obstacle.has_zone_of(self, frequency: Gigahertz) -> Bool {
-  near = @point.distance.units
-  far = @length.units - near
+  near = @point.greatest_distance().units
+  far = @length.units - @point.least_distance().units
   is_root_rounded_up(@zone_radius.units, 299_792_458 * near * far, frequency.units * @length.units)
 }
 
 pub fn Obstacle.measure(point: Point, length: PathLength, frequency: Gigahertz) -> Obstacle {
-  require point.distance <= length
+  require point.is_on_path(length)
   claim result.has_zone_of(frequency)
 
-  from_a = point.distance
-  to_b = length - point.distance
+  from_a = point.greatest_distance()
+  to_b = length - point.least_distance()
   estimate = Libm.sqrt(wavelength(frequency) * F64(from_a) * F64(to_b) / F64(length))
   zone_radius = root_rounded_up(
     estimate,
@@ -44,8 +44,10 @@ pub fn Obstacle.measure(point: Point, length: PathLength, frequency: Gigahertz) 
   Obstacle { point, length, zone_radius }
 }
 
-fn Obstacle.from_a(self) -> Distance { @point.distance }
-fn Obstacle.to_b(self) -> Distance { @length - @point.distance }
+// Each is the furthest that the obstacle may be from that tower.
+fn Obstacle.from_a(self) -> Distance { @point.greatest_distance() }
+fn Obstacle.to_b(self) -> Distance { @length - @point.least_distance() }
+
 fn Obstacle.top(self) -> Altitude { @point.ground + @point.trees }
 
 // How far the earth's curve lifts the obstacle above the chord between the towers.
@@ -55,8 +57,14 @@ fn Obstacle.earth_bulge(self, k_factor: KFactor) -> Metres {
   Metres.units((@from_a().units * @to_b().units).ceil_div(diameter))
 }
 
+// Of the places where the obstacle may stand, this is where the beam is lowest.
+fn Beam.lowest_place(self, obstacle: Obstacle) -> Distance {
+  if @at_a <= @at_b { obstacle.point.least_distance() } else { obstacle.point.greatest_distance() }
+}
+
 fn Beam.altitude_over(self, obstacle: Obstacle) -> Metres {
-  weighted = @at_a.units * obstacle.to_b().units + @at_b.units * obstacle.from_a().units
+  place = @lowest_place(obstacle)
+  weighted = @at_a.units * (obstacle.length - place).units + @at_b.units * place.units
   Metres.units(weighted.floor_div(obstacle.length.units))
 }
 
@@ -76,11 +84,16 @@ pub fn Obstacle.spare(self, beam: Beam, case: Case) -> Metres {
   claim if @leaves_room(3, beam, case) { result >= 0 }
 
   spec path = @length.units
-  spec near = @point.distance.units
+  spec near = beam.lowest_place(self).units
   spec diameter = 12_742 * case.k_factor.units
   spec weighted = beam.at_a.units * (path - near) + beam.at_b.units * near
   proof rounding_scales(-weighted, path, -beam.altitude_over(self).units, diameter)
-  proof rounding_scales(near * (path - near), diameter, @earth_bulge(case.k_factor).units, path)
+  proof rounding_scales(
+    @from_a().units * @to_b().units,
+    diameter,
+    @earth_bulge(case.k_factor).units,
+    path,
+  )
   proof rounding_scales(
     @zone_radius.units * case.zone_fraction.units,
     1_000_000,
@@ -92,15 +105,18 @@ pub fn Obstacle.spare(self, beam: Beam, case: Case) -> Metres {
 }
 
 // Whether beam >= ground + trees + bulge + zone + extra, with nothing rounded. Each term is in
-// millimetres, and both sides are multiplied by all three denominators.
+// millimetres, at its worst for where the obstacle may stand, and both sides are multiplied by all
+// three denominators.
 spec fn Obstacle.leaves_room(self, extra_mm: Int, beam: Beam, case: Case) -> Bool {
   path = @length.units
-  near = @point.distance.units
+  least = @point.least_distance().units
+  greatest = @point.greatest_distance().units
   diameter = 12_742 * case.k_factor.units
   million = 1_000_000
-  centre = (beam.at_a.units * (path - near) + beam.at_b.units * near) * diameter * million
+  rise = beam.at_b.units - beam.at_a.units
+  centre = (beam.at_a.units * path + min(rise * least, rise * greatest)) * diameter * million
   solid = (@point.ground.units + @point.trees.units + extra_mm) * path * diameter * million
-  bulge = near * (path - near) * path * million
+  bulge = greatest * (path - least) * path * million
   zone = @zone_radius.units * case.zone_fraction.units * path * diameter
   centre >= solid + bulge + zone
 }

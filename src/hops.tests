@@ -67,6 +67,28 @@ test "a beam that's blocked by less than a millimetre fails" {
   expect not first_pair_passes(link, "0,99.9996,0,\n5000,100.0004,10.0004,\n10000,99.9996,0,")
 }
 
+// The beam climbs 10 m in each metre, so it's 4 mm lower at the tree than it is halfway.
+test "rounding a tree's distance doesn't move it out of a steep beam" {
+  (a, b, distance) = each((0, 100, "4.9996"), (100, 0, "5.0004"))
+  link = Link {
+    ..samples.link([Metres(a)], [Metres(b)]),
+    length_m: 10,
+    cases: [samples.case(1, 0)],
+  }
+
+  expect first_pair_passes(link, "0,0,0,\n5,0,49.998,\n10,0,0,")
+  expect not first_pair_passes(link, "0,0,0,\n{distance},0,49.998,\n10,0,0,")
+  expect first_pair_passes(link, "0,0,0,\n{distance},0,49.989,\n10,0,0,")
+}
+
+// At 10 GHz, the zone's radius is 5.5 mm at 1 mm from a dish, and 6.5 mm at 1.4 mm.
+test "rounding a tree's distance doesn't narrow the zone above it" {
+  link = Link { ..samples.link([20], [20]), cases: [samples.case(1, 10)] }
+  (whole, further) = each(("0.001", "0.0014"), ("9999.999", "9999.9986"))
+  expect first_pair_passes(link, "0,0,0,\n{whole},0,19.939,\n10000,0,0,")
+  expect not first_pair_passes(link, "0,0,0,\n{further},0,19.939,\n10000,0,0,")
+}
+
 test "the tightest obstacle needn't be the tallest, and depends on the case" {
   hop = samples.hop(samples.link([30], [30]), "0,0,0,\n500,0,17,near\n5000,0,10,far\n10000,0,0,")
   expect hop.tightest(hop.pairs[0], samples.case(1.333, 1)).point.name == "near"

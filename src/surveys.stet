@@ -1,16 +1,25 @@
 // The survey: the ground and the trees along the path, from the foot of tower A to that of tower B.
 import csv
-import ./figures { Figure }
+import ./figures { Figure, Lean }
 import ./units { Distance, Elevation, Height, Metres, PathLength, metres_text }
 
-pub data Point { distance: Distance, ground: Elevation, trees: Height, name: Text }
+// The distance is the nearest millimetre to the row's own, and the lean says which way that lies.
+pub data Point { distance: Distance, lean: Lean = 0, ground: Elevation, trees: Height, name: Text }
+
+// The point stands somewhere between these two, which are at most a millimetre apart.
+pub fn Point.least_distance(self) -> Metres { @distance + Metres.units(min(@lean, 0)) }
+pub fn Point.greatest_distance(self) -> Metres { @distance + Metres.units(max(@lean, 0)) }
+
+pub fn Point.is_on_path(self, length: PathLength) -> Bool {
+  0 <= @least_distance() and @greatest_distance() <= length
+}
 
 pub type Survey { pub readonly length: PathLength, pub readonly points: List<Point> }
   // A survey runs all the way from one tower to the other, in order.
   claim @points.size >= 2
   claim @points[0].distance == 0 and @points[@points.size - 1].distance == @length
   claim every i in 1..@points.size { @points[i - 1].distance < @points[i].distance }
-  claim every point in @points { point.distance <= @length }
+  claim every point in @points { point.is_on_path(@length) }
 
 pub type Problem =
   | out_of_order(line: Size)
@@ -45,6 +54,7 @@ fn Row.point(self, length: PathLength) -> Point {
   is_at_tower = distance == 0 or distance == length
   Point {
     distance,
+    lean: if is_at_tower { 0 } else { @distance_m.lean },
     ground: if is_at_tower { @ground_m.down() } else { @ground_m.up() },
     trees: @trees_m.up(),
     name: @name,
