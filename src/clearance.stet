@@ -107,7 +107,7 @@ pub fn Obstacle.spare(self, beam: Beam, case: Case) -> Metres {
 // Whether beam >= ground + trees + bulge + zone + extra, with nothing rounded. Each term is in
 // millimetres, at its worst for where the obstacle may stand, and both sides are multiplied by all
 // three denominators.
-spec fn Obstacle.leaves_room(self, extra_mm: Int, beam: Beam, case: Case) -> Bool {
+pub spec fn Obstacle.leaves_room(self, extra_mm: Int, beam: Beam, case: Case) -> Bool {
   path = @length.units
   least = @point.least_distance().units
   greatest = @point.greatest_distance().units

@@ -14,12 +14,20 @@ pub fn Point.is_on_path(self, length: PathLength) -> Bool {
   0 <= @least_distance() and @greatest_distance() <= length
 }
 
-pub type Survey { pub readonly length: PathLength, pub readonly points: List<Point> }
+pub type Survey {
+  pub readonly length: PathLength,
+  pub readonly points: List<Point>,
+  pub readonly rows: ProofOnly<List<Row>>,
+}
   // A survey runs all the way from one tower to the other, in order.
   claim @points.size >= 2
   claim @points[0].distance == 0 and @points[@points.size - 1].distance == @length
   claim every i in 1..@points.size { @points[i - 1].distance < @points[i].distance }
   claim every point in @points { point.is_on_path(@length) }
+
+  // Each point comes from its row, which is kept so that rounding.stet can compare the two.
+  claim @rows.size == @points.size
+  claim every i, point in @points { point == @rows[i].point(@length) }
 
 pub type Problem =
   | out_of_order(line: Size)
@@ -34,16 +42,16 @@ pub fn Problem.message(self) -> Text {
   }
 }
 
-data Row {
+pub data Row {
   distance_m: DistanceFigure,
   ground_m: GroundFigure,
   trees_m: TreesFigure,
   name: Text = "",
 }
 
-type DistanceFigure = Figure where it.is_within(0, 1_000_000), "must be 0.0 to 1000000.0"
-type GroundFigure = Figure where it.is_within(-500, 9000), "must be -500.0 to 9000.0"
-type TreesFigure = Figure where it.is_within(0, 1000), "must be 0.0 to 1000.0"
+pub type DistanceFigure = Figure where it.is_within(0, 1_000_000), "must be 0.0 to 1000000.0"
+pub type GroundFigure = Figure where it.is_within(-500, 9000), "must be -500.0 to 9000.0"
+pub type TreesFigure = Figure where it.is_within(0, 1000), "must be 0.0 to 1000.0"
 
 Row is csv.Csv
 
@@ -67,8 +75,10 @@ pub fn Survey.read(source: Str, length: PathLength) -> Survey {
   claim if succeeds { result.length == length }
 
   var reader = csv.named_reader(source, ','), points = List<Point>()
+  spec var rows = List<Row>()
   while reader.next() {
     row = reader.decode<Row>(csv.RecordOptions { allow_missing: ["name"], trim_cells: true })
+    spec rows += [row]
     point = row.point(length)
     if point.distance > length { fail Problem.past_tower_b(reader.line) }
     if points.last() is some(previous) and point.distance <= previous.distance {
@@ -80,7 +90,7 @@ pub fn Survey.read(source: Str, length: PathLength) -> Survey {
 
   if points.is_empty() or points[0].distance != 0 { fail Problem.no_row_at_tower(0) }
   if points[points.size - 1].distance != length { fail Problem.no_row_at_tower(length) }
-  Survey { length, points }
+  Survey { length, points, rows: proof_only(rows) }
 }
 
 pub fn Survey.ground_at_a(self) -> Elevation { @points[0].ground }
