@@ -43,3 +43,16 @@ test "the ends of every range can be worked out" {
   expect obstacle.zone_radius == 499.828
   expect obstacle.spare(Beam { at_a: -500, at_b: -500 }, samples.case(0.01, 10)) == -1_977_513.663
 }
+
+test "any zone's radius is the textbook's, rounded up" (
+  one: Distance,
+  other: PathLength,
+  frequency: Gigahertz,
+) {
+  (distance, length) = (min(one, other), max(one, other))
+  obstacle = Obstacle.measure(Point { distance, ground: 0, trees: 0, name: "" }, length, frequency)
+  exact =
+    (0.299_792_458 / F64(frequency) * F64(distance) * F64(length - distance) / F64(length)).sqrt()
+  noise = 1e-9
+  expect -noise <= F64(obstacle.zone_radius) - exact <= 0.001 + noise
+}

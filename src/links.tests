@@ -47,3 +47,26 @@ test "a link with no atmospheric cases is refused" {
   (start, _) = samples.link_json().cut_text(`"cases"`)
   expect Link.read(start + `"cases": []}`) fails json.Error { path: "cases", .. }
 }
+
+test "a number may be at either end of its range, but not beyond it" {
+  (field, example, too_low, lowest, highest, too_high) = each(
+    ("length_m", "12000", "0.999", "1", "1000000", "1000000.001"),
+    ("max_gap_m", "500", "-0.001", "0", "1000000", "1000000.001"),
+    ("dish_gain_dbi", "36.5", "-1000.01", "-1000", "1000", "1000.01"),
+    ("fixed_loss_db", "1", "-0.01", "0", "1000", "1000.01"),
+    ("feeder_db_per_m", "0.05", "-0.000001", "0", "1000", "1000.000001"),
+    ("frequency_ghz", "7.5", "0.299999", "0.3", "300", "300.000001"),
+    ("transmit_dbm", "24", "-1000.01", "-1000", "1000", "1000.01"),
+    ("threshold_dbm", "-72", "-1000.01", "-1000", "1000", "1000.01"),
+    ("k_factor", "0.5", "0.009999", "0.01", "1000000", "1000000.000001"),
+    ("zone_fraction", "0.6", "-0.000001", "0", "10", "10.000001"),
+    ("air_db_per_km", "1.5", "-0.000001", "0", "1000", "1000.000001"),
+    ("min_margin_db", "30", "-0.01", "0", "1000", "1000.01"),
+  )
+  key = "\"{field}\": "
+  for number in [lowest, highest] { expect refusal(key + example, key + number) == "accepted" }
+  for number in [too_low, too_high] {
+    expect refusal(key + example, key + number)
+      .ends_with("{field}\": must be {lowest} to {highest}")
+  }
+}

@@ -45,6 +45,11 @@ fn read_survey(file: cli.File, link: Link) -> Survey {
 }
 
 fn run(options: Options) -> u8 {
+  // A script that reads only the exit code never takes a refusal or a lost report for approval.
+  claim if succeeds {
+    io.write_stdout returned _ and (result == 0) == (verdicts.decide returned :approved(_))
+  }
+
   link = read_link(options.link)
   survey = read_survey(options.survey, link)
   hop = Hop.measure(link, survey)

@@ -69,3 +69,25 @@ test "a survey that was cut short is refused" with scenarios {
       == refused("survey.csv: needs a row at 12000 m, where a tower stands")
   })
 }
+
+test "a bad row is refused with its line" with scenarios {
+  (row, message) = each(
+    ("0,226,6,", "line 3: distance_m must be greater than in the row before"),
+    ("0.0004,226,6,", "line 3: distance_m must be greater than in the row before"),
+    ("12000.001,226,6,", "line 3: distance_m is greater than the link's length_m"),
+    ("500,226,,", "trees_m: is empty, but must be a number, on line 3"),
+    ("500,226,?,", "trees_m: must be a number, on line 3"),
+    ("500,-999,6,", "ground_m: must be -500.0 to 9000.0, on line 3"),
+    ("500,226", "a row has a different number of cells than the header, on line 3"),
+  )
+  with_files(samples.link_json(), samples.survey_csv().replace("500,226,6,", row), () => {
+    expect run_command("link.json survey.csv") == refused("survey.csv: {message}")
+  })
+}
+
+test "a wrong command line isn't taken for a verdict" with scenarios {
+  with_files(samples.link_json(), samples.survey_csv(), () => {
+    ran = run_command("link.json")
+    expect ran.exit_code == 2 and ran.stdout == ""
+  })
+}

@@ -55,6 +55,16 @@ pub type TreesFigure = Figure where it.is_within(0, 1000), "must be 0.0 to 1000.
 
 Row is csv.Csv
 
+fn Row.read(reader: csv.Reader) -> Row {
+  reader.decode<Row>(csv.RecordOptions { allow_missing: ["name"], trim_cells: true }) catch e {
+    if reader.get(e.column) is some(cell) and cell.is_blank() {
+      fail csv.RecordError { ..e, message: "is empty, but must be a number" }
+    }
+
+    fail e
+  }
+}
+
 // What may block the beam is rounded up. The ground at a tower lifts the beam, so it's rounded
 // down. That hides no trees there, since they stand on the same ground as the dish.
 fn Row.point(self, length: PathLength) -> Point {
@@ -77,7 +87,7 @@ pub fn Survey.read(source: Str, length: PathLength) -> Survey {
   var reader = csv.named_reader(source, ','), points = List<Point>()
   spec var rows = List<Row>()
   while reader.next() {
-    row = reader.decode<Row>(csv.RecordOptions { allow_missing: ["name"], trim_cells: true })
+    row = Row.read(reader)
     spec rows += [row]
     point = row.point(length)
     if point.distance > length { fail Problem.past_tower_b(reader.line) }
