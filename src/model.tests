@@ -125,3 +125,40 @@ test "the listed pairs and their figures agree with the model" (world: World) {
     }
   }
 }
+
+type Micrometres = Int where 0 <= it <= 999_999
+data FineRow { distance: Micrometres, ground: Micrometres, trees: Micrometres }
+
+fn written(metres: Int, rest: Micrometres) -> Text { "{metres}.{rest.zero_pad(6)}" }
+fn exact(metres: Int, rest: Micrometres) -> F64 { F64(metres) + F64(rest) / 1e6 }
+
+// One tree on a path of 100 m, where the beam's slope is under a half. The program gives up at most
+// 1 mm for each of the towers' ground, the tree's ground, the tree, the beam, the bulge and the
+// zone, and less than that for the tree's distance.
+test "room is never overstated on a survey that's written to the micrometre" (
+  rows: [FineRow; 3],
+  place: Dial,
+  a: Dial,
+  b: Dial,
+) {
+  [first, tree, last] = rows
+  whole_metres = 5 + 10 * place
+  survey = """
+    0,{written(7, first.ground)},0,
+    {written(whole_metres, tree.distance)},{written(8, tree.ground)},{written(20, tree.trees)},
+    100,{written(9, last.ground)},0,
+    """
+  hop = samples.hop(
+    Link { ..samples.link([Metres(mount_m(a))], [Metres(mount_m(b))]), length_m: 100 },
+    survey,
+  )
+  spare = hop.obstacles[1].spare(hop.pairs[0].beam, samples.case(1, 1))
+
+  near = exact(whole_metres, tree.distance)
+  far = 100.0 - near
+  beam =
+    (exact(7 + mount_m(a), first.ground) * far + exact(9 + mount_m(b), last.ground) * near) / 100.0
+  top = exact(8, tree.ground) + exact(20, tree.trees) + near * far / 12_742_000.0
+  zone = (0.029_979_245_8 * near * far / 100.0).sqrt()
+  expect -noise <= beam - top - zone - F64(spare) <= 0.007
+}
