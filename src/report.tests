@@ -35,6 +35,7 @@ test "a refusal shows how the highest pair does in each case" {
 test "an obstacle with no name is called trees or ground" {
   link = samples.link([30], [30])
   expect report_on(link, "0,0,0,\n5000,0,10,\n10000,0,0,").contains("obstacle: trees at 5000 m")
+  expect report_on(link, "0,0,0,\n5000,10,0.001,\n10000,0,0,").contains("obstacle: trees at 5000 m")
   expect report_on(link, "0,0,0,\n5000,10,0,\n10000,0,0,").contains("obstacle: ground at 5000 m")
 }
 
@@ -84,3 +85,37 @@ test "every large gap is listed, and no other" {
     """
   expect report_on(link, rows).ends_with(refusal)
 }
+
+// The beam is 27 m up at the mango from the lower mount, and 29 m up at the iroko from the higher.
+test "each pair has its own limiting case, and each case its own obstacle" {
+  var link = samples.link([25, 38], [20, 65])
+  link.cases = [
+    Case { ..samples.case(1000, 1), name: "wide" },
+    Case { ..samples.case(0.15, 0), name: "bent" },
+  ]
+  rows = "0,0,0,\n500,0,23,mango\n5000,0,15,iroko\n10000,0,0,"
+  report = report_on(link, rows)
+  expect report.lines().filter(line => line.contains("Limiting")) == [
+    "  Limiting obstacle: mango at 500 m, with 0.225 m to spare (wide)",
+    "  Limiting obstacle: iroko at 5000 m, with 0.919 m to spare (bent)",
+  ]
+
+  level = report_on(Link { ..samples.link([30], [30]), cases: link.cases }, rows)
+  expect level.contains("wide  27.55 dB  0.00 dB    6.999 m  3.774 m  mango at 500 m")
+  expect level.contains("bent  21.98 dB  0.00 dB    1.919 m  0.000 m  iroko at 5000 m")
+}
+
+// The handbook gives 92.45 dB for 100 m at 10 GHz, and 94.39 dB for 125 m.
+test "each pair has its own free-space loss" {
+  link = Link { ..samples.link([5, 30], [30, 80]), length_m: 100 }
+  report = report_on(link, "0,0,0,\n50,0,25,\n100,0,0,")
+  expect report.lines().filter(line => line.contains("Free-space"))
+    == ["  Free-space loss: 94.39 dB", "  Free-space loss: 92.45 dB"]
+}
+
+test "the heading gives the gap limit that was used" {
+  link = Link { ..samples.link([30], [30]), length_m: 300, max_gap_m: none }
+  expect report_on(link, "0,0,0,\n300,0,0,").contains("which may be up to 15 m apart")
+}
+
+expect report_on(samples.link([30], [30])).contains("APPROVED: 1 choice of lowest heights.")
