@@ -52,6 +52,8 @@ fn Obstacle.top(self) -> Altitude { @point.ground + @point.trees }
 
 // How far the earth's curve lifts the obstacle above the chord between the towers.
 fn Obstacle.earth_bulge(self, k_factor: KFactor) -> Metres {
+  claim 0 <= result <= 8_000_000
+
   // Kilometres times millionths are millimetres.
   diameter = 2 * earth_radius_km * k_factor.units
   Metres.units((@from_a().units * @to_b().units).ceil_div(diameter))
@@ -63,6 +65,8 @@ fn Beam.lowest_place(self, obstacle: Obstacle) -> Distance {
 }
 
 fn Beam.altitude_over(self, obstacle: Obstacle) -> Metres {
+  claim min(@at_a, @at_b) <= result <= max(@at_a, @at_b)
+
   place = @lowest_place(obstacle)
   weighted = @at_a.units * (obstacle.length - place).units + @at_b.units * place.units
   Metres.units(weighted.floor_div(obstacle.length.units))

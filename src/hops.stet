@@ -2,7 +2,7 @@
 // hop is made, so judging a pair of mounts needs only exact arithmetic.
 import ./clearance { Beam, Obstacle }
 import ./links { Case, Link }
-import ./losses { Span, diffraction_loss, tower_loss }
+import ./losses { Diffraction, Span, diffraction_loss, tower_loss }
 import ./surveys { Survey }
 import ./units { Decibels, Height, Metres }
 
@@ -109,7 +109,7 @@ spec fn exact_open_margin(link: Link, pair: Pair, case: Case) -> Int {
   (radio + dishes - fixed - pair.span.free_space_loss.units) * 10.power(10) - feeders * 1000 - air
 }
 
-fn Hop.worst_diffraction(self, pair: Pair, case: Case) -> Decibels {
+fn Hop.worst_diffraction(self, pair: Pair, case: Case) -> Diffraction {
   claim every obstacle in @obstacles {
     diffraction_loss(obstacle, pair.beam, case.k_factor) <= result
   }
@@ -118,7 +118,7 @@ fn Hop.worst_diffraction(self, pair: Pair, case: Case) -> Decibels {
     diffraction_loss(obstacle, pair.beam, case.k_factor) == result
   }
 
-  var worst: Decibels = 0
+  var worst: Diffraction = 0
   for obstacle in @obstacles {
     invariant worst == 0
       or any other in @obstacles { diffraction_loss(other, pair.beam, case.k_factor) == worst }

@@ -54,9 +54,12 @@ pub fn tower_loss(tower: Tower, mount: Height) -> Decibels {
   tower.fixed_loss_db + feeder
 }
 
+// This allows for a beam that's 10,000 km underground, where the zone's radius is 1 mm.
+pub type Diffraction = Decibels where 0 <= it <= 200_000_000_010
+
 // ITU-R P.530's estimate for average terrain: 10 dB for a beam that grazes the obstacle, falling to
 // nothing once half of the zone's radius is clear.
-pub fn diffraction_loss(obstacle: Obstacle, beam: Beam, k_factor: KFactor) -> Decibels {
+pub fn diffraction_loss(obstacle: Obstacle, beam: Beam, k_factor: KFactor) -> Diffraction {
   // It's 10 - 20 * clearance / radius if that's positive, and nothing where the zone has no width.
   spec zone = obstacle.zone_radius.units
   spec loss_times_zone = 10 * zone - 20 * obstacle.clearance(beam, k_factor).units

@@ -73,6 +73,8 @@ pub proof fn passing_pair_is_truly_clear(hop: Hop, pair: Pair, case: Case, at: S
   prove pair.beam.at_a.units * site.per_mm <= site.ground_at_a + pair.a.units * site.per_mm
   prove pair.beam.at_b.units * site.per_mm <= site.ground_at_b + pair.b.units * site.per_mm
   prove site.trees <= obstacle.point.trees.units * site.per_mm
+
+  // At a tower the ground was rounded down, but the dish and the trees share it, so it cancels.
   if at == 0 {
     prove site.from_a == 0 and site.ground == site.ground_at_a
     prove pair.beam.at_a == obstacle.point.ground + pair.a
@@ -130,9 +132,6 @@ proof fn headroom_is_no_less(site: Site, obstacle: Obstacle, pair: Pair) {
 
   claim rounded_headroom(obstacle, pair.beam) * site.per_mm * site.per_mm <= site.headroom(pair)
 
-  prove site.from_a >= 0 and site.to_b >= 0
-  prove rounded_a * site.to_b <= true_a * site.to_b
-  prove rounded_b * site.from_a <= true_b * site.from_a
   rise = (pair.beam.at_b.units - pair.beam.at_a.units) * site.per_mm
   if pair.beam.at_a <= pair.beam.at_b {
     mul_monotonic(obstacle.point.least_distance().units * site.per_mm, site.from_a, rise)
@@ -150,6 +149,8 @@ proof fn distances_are_no_greater(site: Site, obstacle: Obstacle) {
 
   from_a = obstacle.point.greatest_distance().units * site.per_mm
   to_b = (obstacle.length.units - obstacle.point.least_distance().units) * site.per_mm
+
+  // Replace one factor with its bound, and then the other.
   mul_monotonic(site.from_a, from_a, site.to_b)
   mul_monotonic(site.to_b, to_b, from_a)
 }
@@ -163,21 +164,13 @@ proof fn zone_is_no_wider(site: Site, obstacle: Obstacle, frequency: Gigahertz) 
 
   claim site.zone_radius <= rounded
 
-  radius = obstacle.zone_radius.units
   distances_are_no_greater(site, obstacle)
-  mul_monotonic(
-    299_792_458 * rounded_distances(obstacle),
-    radius * radius * divisor,
-    site.per_mm * site.per_mm,
-  )
   roots_keep_order(site.zone_radius, rounded, divisor)
 }
 
 proof fn roots_keep_order(small: Int, large: Int, scale: Int) {
   require scale > 0, large >= 0, small * small * scale <= large * large * scale
   claim small <= large
-
-  prove small * small <= large * large
 }
 
 proof fn terms_add_up(site: Site, obstacle: Obstacle, pair: Pair, case: Case) {

@@ -76,7 +76,11 @@ pub fn decide(hop: Hop) -> Verdict {
   pairs = hop.pairs.sorted_by(pair => (pair.a, pair.b))
   lowest = lowest_passing(hop, pairs)
   if not lowest.is_empty() { return :approved(lowest) }
-  :nothing_passes(pairs.last() else panic("each tower has a free mount"))
+  highest = pairs.last() else panic("each tower has a free mount")
+
+  // Being last in order makes it the highest on both towers.
+  proof last_is_highest(hop, highest)
+  :nothing_passes(highest)
 }
 
 // The pairs come in order of a and then b, so one is worth listing only if its b is below the last
@@ -117,4 +121,13 @@ fn lowest_passing(hop: Hop, pairs: [Pair]) -> List<Pair> {
 
 spec fn is_in_order(first: Pair, second: Pair) -> Bool {
   first.a < second.a or (first.a == second.a and first.b <= second.b)
+}
+
+proof fn last_is_highest(hop: Hop, last: Pair) {
+  require hop.pairs.has(last), every pair in hop.pairs { is_in_order(pair, last) }
+  claim every a in hop.link.tower_a.free_mounts_m { a <= last.a }
+  claim every b in hop.link.tower_b.free_mounts_m { b <= last.b }
+
+  // Each of its mounts is free, and so is paired with every mount on the other tower.
+  prove is_on_free_mounts(last, hop.link, hop.survey)
 }
