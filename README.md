@@ -60,12 +60,23 @@ For a point that's d1 from one tower and d2 from the other, at wavelength λ:
 The diffraction loss is ITU-R P.530's rough estimate for average terrain. Reflections and multipath fading aren't modelled, so allow for them in `min_margin_db`.
 
 ## What's proved, and what's tested
-These are proved of the verdict, for any link and survey that have been read:
+**Proved,** for any link and survey that have been read:
 - Only free mounts are listed.
-- In every case, each listed pair keeps its clear zone above every surveyed point, and its estimated margin is at least what's needed.
+- In every case, each listed pair keeps its clear zone above every surveyed point. That holds for the survey's unrounded figures and the zone's exact radius, so rounding never makes a blocked beam look clear (src/rounding.stet). The first and last rows are taken to stand exactly at the towers.
+- Once the survey's figures and the zone's radius have been rounded, an obstacle with 3 mm to spare is never refused.
+- In every case, each listed pair's margin is at least what's needed. The margin is the transmitted power and both dishes' gains, less the threshold, both towers' losses, the free-space loss, the air's loss and the worst diffraction at any point.
+- The feeder, air and diffraction losses are those of their formulas, on the rounded lengths, rounded up to 0.01 dB.
 - No listed pair could be replaced by a passing pair that's lower at one end and no higher at the other.
 - Unless the survey has a large gap, each passing pair of free mounts is listed, or else one that's no higher at either end is.
-- A survey reaches both towers, and one with a gap over the limit is never approved.
-- Given the zone's radius, rounding never makes an obstacle look clear, and never refuses one that has 3 mm to spare.
+- The limiting obstacle has the least room of any in any case. A tie goes to the earliest case, and then to the obstacle nearest tower A.
+- With distances taken to the millimetre, a survey reaches both towers, and one with a gap over the limit is never approved. Its refusal lists exactly those gaps, in order.
+- If no pair passes, the refusal shows the highest free mount on each tower.
+- Once a link has been judged, the exit code is 0 just when it was approved and the report was written.
 
-The zone's radius and the signal estimate themselves are only tested, against handbook figures and a separate model (src/model.tests). Nothing is proved about the C library, whose answers are checked on every call to be finite and in range. Reading the files, choosing which case's obstacle is the limiting one, the report and the exit codes are only tested too.
+**Checked on every call.** Nothing is proved about the C library. Its `sqrt` and `hypot` are checked in exact arithmetic, so that each zone's radius and each distance between dishes is the right one, rounded up to the millimetre. The loss that comes from its `log10` is only checked to be in range. If a check fails, the program stops with no report.
+
+**Only tested:**
+- The free-space loss, and that it's rounded up. The proofs about margins take it as given.
+- Reading the files, and refusing bad ones. A survey's figure is proved to lie between the millimetres that are kept for it, but splitting its cell into a sign, digits and an exponent is only tested. So is choosing the nearer millimetre.
+- The report's text, including that it prints each figure and obstacle in the right place, and the other exit codes.
+- That the formulas agree with handbook figures and a separate model (src/model.tests).
