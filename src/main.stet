@@ -45,10 +45,8 @@ fn read_survey(file: cli.File, link: Link) -> Survey {
 }
 
 fn run(options: Options) -> u8 {
-  // A script that reads only the exit code never takes a refusal or a lost report for approval.
-  claim if succeeds {
-    io.write_stdout returned _ and (result == 0) == (verdicts.decide returned :approved(_))
-  }
+  claim succeeds == (io.write_stdout returned _)
+  claim if succeeds { (result == 0) == (verdicts.decide returned :approved(_)) }
 
   link = read_link(options.link)
   survey = read_survey(options.survey, link)
@@ -66,6 +64,11 @@ fn report_error(exit_code: u8, message: Str) -> u8 {
 }
 
 fn main() -> u8 {
+  // A script that reads only the exit code never takes a refusal or a lost report for approval.
+  claim if verdicts.decide called {
+    (result == 0) == (verdicts.decide returned :approved(_) and io.write_stdout returned _)
+  }
+
   options = cli.read<Options>("dish-heights") catch e { return cli.report(e) }
   run(options) catch failure {
     match failure {
