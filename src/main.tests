@@ -85,6 +85,16 @@ test "a bad row is refused with its line" with scenarios {
   })
 }
 
+// Without the row at 3020 m, the survey still has no large gap.
+test "ditto marks don't hide the row of a tall tree" with scenarios {
+  survey = samples.survey_csv().replace("3500,", "3010,236,15,\"\n3020,236,45,\"\n3500,")
+  with_files(samples.link_json(), survey, () => {
+    expect run_command("link.json survey.csv") == refused(
+      "survey.csv: line 9: a quote runs on over what may be other rows (spell out a ditto mark, or keep the cell on one line)"
+    )
+  })
+}
+
 test "a wrong command line isn't taken for a verdict" with scenarios {
   with_files(samples.link_json(), samples.survey_csv(), () => {
     ran = run_command("link.json")
