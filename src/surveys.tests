@@ -71,3 +71,40 @@ test "a gap is large only if it's over the limit" {
   expect survey.gaps_over(120).is_empty()
   expect survey.gaps_over(119.999) == [Gap { from: 0, to: 120 }, Gap { from: 180, to: 300 }]
 }
+
+// What a person might write in a column of text, and whether it's a whole cell of CSV.
+table Remark | written: Str         | is_whole: Bool {
+  blank      | ""                   | true
+  commas     | `"a, b, c, d"`       | true
+  two_lines  | "\"teak,\r\nmango\"" | true
+  ditto      | `"`                  | false
+  opened     | `"teak`              | false
+  inches     | `pipe 12"`           | false
+}
+
+type Column = Int where 0 <= it <= 3
+
+fn line_with(take cells: List<Text>, column: Column, cell: Str) -> Text {
+  cells.insert(column, cell)
+  cells.join(",")
+}
+
+test "whatever its remarks, a survey is read with every row or else refused" (
+  remarks: [Remark; 4],
+  column: Column,
+) {
+  var lines: List<Text> = [
+    line_with(["distance_m", "ground_m", "trees_m"], column, each("name", "note")),
+  ]
+  for i, remark in remarks {
+    lines.push(line_with(["{100 * i}", "5", "{i}"], column, remark.written))
+  }
+
+  survey = Survey.read(lines.join(each("\n", "\r\n")), 300) catch _ {
+    expect remarks.any(remark => not remark.is_whole)
+    return
+  }
+
+  expect survey.points.map(point => (point.distance, point.trees))
+    == [(0, 0), (100, 1), (200, 2), (300, 3)]
+}
