@@ -21,6 +21,7 @@
 - Of obstacles that tie, the earliest case's is named, and within a case the one nearest tower A.
 - A case whose line of sight is blocked shows "blocked" in place of a margin.
 - A survey row that's out of order, repeats a distance or has a blank height is bad input. Other columns are ignored.
+- A quoted cell may run over several lines, unless it holds as many commas as a row does. That's bad input, since stray quotes such as ditto marks may have swallowed a row.
 - A tower with no free mount, a link with no cases and an unknown field in the link file are bad input.
 - Survey figures may have any number of decimal places. Trees and ground are rounded up to the millimetre, except that the ground under a tower is rounded down.
 - A row whose distance falls between two millimetres has to be clear wherever it might stand between them. For the rows' order, the gaps and the report, its distance is the nearest millimetre. If that's a tower's, the row is that tower's own and stands exactly there.

@@ -32,12 +32,15 @@ pub type Survey {
 pub type Problem =
   | out_of_order(line: Size)
   | past_tower_b(line: Size)
+  | runaway_quote(line: Size)
   | no_row_at_tower(distance: Distance)
 
 pub fn Problem.message(self) -> Text {
   match self {
     :out_of_order(line) => "line {line}: distance_m must be greater than in the row before"
     :past_tower_b(line) => "line {line}: distance_m is greater than the link's length_m"
+    :runaway_quote(line) => "line {line}: a quote runs on over what may be other rows"
+      + " (spell out a ditto mark, or keep the cell on one line)"
     :no_row_at_tower(distance) => "needs a row at {metres_text(distance)}, where a tower stands"
   }
 }
@@ -65,6 +68,12 @@ fn Row.read(reader: csv.Reader) -> Row {
   }
 }
 
+// CSV takes two stray quotes, such as ditto marks, for the ends of one cell. That cell then holds a
+// line break, and all the commas of each row that it swallowed.
+fn may_hide_row(cell: Str, columns: Size) -> Bool {
+  cell.has('\n') and cell.count(",") >= columns - 1
+}
+
 // What may block the beam is rounded up. The ground at a tower lifts the beam, so it's rounded
 // down. That hides no trees there, since they stand on the same ground as the dish.
 fn Row.point(self, length: PathLength) -> Point {
@@ -87,6 +96,10 @@ pub fn Survey.read(source: Str, length: PathLength) -> Survey {
   var reader = csv.named_reader(source, ','), points = List<Point>()
   spec var rows = List<Row>()
   while reader.next() {
+    if reader.row.any(cell => may_hide_row(cell, reader.row.size)) {
+      fail Problem.runaway_quote(reader.line)
+    }
+
     row = Row.read(reader)
     spec rows += [row]
     point = row.point(length)
