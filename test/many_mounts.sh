@@ -1,0 +1,39 @@
+#!/bin/sh
+# Runs the built program, $PROGRAM, on links where tens of thousands of pairs fail. The path is
+# 50 km, surveyed at every metre, and each tower is free at every half metre from 100 m to 200 m.
+# A run takes well under a second, or minutes if each pair is taken over the whole survey.
+set -eu
+
+awk 'BEGIN {
+  print "distance_m,ground_m,trees_m"
+  for (d = 0; d <= 50000; d++) print d ",100,0"
+}' > survey.csv
+
+tower() {
+  echo "{\"name\": \"$1\", \"free_mounts_m\": [$(LC_ALL=C seq -s, 100 0.5 200)],
+    \"dish_gain_dbi\": 40, \"fixed_loss_db\": 1, \"feeder_db_per_m\": 0}"
+}
+
+# Takes the last case's k, zone fraction, air loss and needed margin, and then the exit code and
+# some text that the run should give. Every pair passes the first case, with a margin of 35.74 dB.
+check() {
+  cat > link.json <<END
+{
+  "length_m": 50000, "tower_a": $(tower West), "tower_b": $(tower East),
+  "radio": {"frequency_ghz": 11, "transmit_dbm": 30, "threshold_dbm": -75},
+  "cases": [
+    {"name": "first", "k_factor": 1.333, "zone_fraction": 1, "air_db_per_km": 0, "min_margin_db": 30},
+    {"name": "last", "k_factor": $1, "zone_fraction": $2, "air_db_per_km": $3, "min_margin_db": $4}
+  ]
+}
+END
+  code=0
+  timeout 20 "$PROGRAM" link.json survey.csv > out || code=$?
+  if [ "$code" != "$5" ] || ! grep -q -- "$6" out; then
+    echo "$*: got exit code $code (124 is a timeout) and: $(head -n 12 out)"
+    exit 1
+  fi
+}
+
+# Rain takes 50 dB from every pair.
+check 1.333 0.6 1 10 1 ' weak signal$'
