@@ -1,6 +1,6 @@
 #!/bin/sh
 # Runs the built program, $PROGRAM, on links where tens of thousands of pairs fail. The path is
-# 50 km, surveyed at every metre, and each tower is free at every half metre from 100 m to 200 m.
+# 50 km, surveyed at every metre, and each tower has 201 free mounts.
 # A run takes well under a second, or minutes if each pair is taken over the whole survey.
 set -eu
 
@@ -10,7 +10,7 @@ awk 'BEGIN {
 }' > survey.csv
 
 tower() {
-  echo "{\"name\": \"$1\", \"free_mounts_m\": [$(LC_ALL=C seq -s, 100 0.5 200)],
+  echo "{\"name\": \"$1\", \"free_mounts_m\": [$mounts],
     \"dish_gain_dbi\": 40, \"fixed_loss_db\": 1, \"feeder_db_per_m\": 0}"
 }
 
@@ -35,5 +35,17 @@ END
   fi
 }
 
+mounts=$(LC_ALL=C seq -s, 100 0.5 200)
+
 # Rain takes 50 dB from every pair.
 check 1.333 0.6 1 10 1 ' weak signal$'
+
+# The earth bulges by 245 m, and blocks every pair.
+check 0.2 0.6 0 0 1 ' obstructed, weak signal$'
+
+# The bulge and the zone need 199.73 m halfway, so only the very highest pairs pass.
+check 0.26 0.6 0 0 0 '^APPROVED: 2 choices'
+
+# Every pair is above the bulge of 98.1 m, but loses over 3 dB by diffraction.
+mounts=$(LC_ALL=C seq -s, 100 0.02 104)
+check 0.5 0 0 35 1 '0.000 m  ground at .* m  weak signal$'
