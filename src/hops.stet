@@ -92,13 +92,18 @@ pub fn Hop.margin(self, pair: Pair, case: Case) -> Decibels {
 
   claim never panics
 
+  @open_margin(pair, case) - @worst_diffraction(pair, case)
+}
+
+// The margin with nothing in the way.
+fn Hop.open_margin(self, pair: Pair, case: Case) -> Decibels {
   gain = @link.tower_a.dish_gain_dbi + @link.tower_b.dish_gain_dbi
   on_towers = tower_loss(@link.tower_a, pair.a) + tower_loss(@link.tower_b, pair.b)
-  on_path = pair.span.free_space_loss + pair.span.air_loss(case) + @worst_diffraction(pair, case)
+  on_path = pair.span.free_space_loss + pair.span.air_loss(case)
   @link.radio.transmit_dbm + gain - on_towers - on_path - @link.radio.threshold_dbm
 }
 
-// The margin with nothing in the way, in units of 1e-12 dB so that no product has to be rounded.
+// The same, in units of 1e-12 dB so that no product has to be rounded.
 spec fn exact_open_margin(link: Link, pair: Pair, case: Case) -> Int {
   radio = link.radio.transmit_dbm.units - link.radio.threshold_dbm.units
   dishes = link.tower_a.dish_gain_dbi.units + link.tower_b.dish_gain_dbi.units
@@ -193,4 +198,28 @@ pub fn Hop.passes(self, pair: Pair) -> Bool {
   claim never panics
 
   @link.cases.all(case => @is_clear(pair, case) and @has_signal(pair, case))
+}
+
+// Whether the pair would fail even if this were the only obstacle.
+pub fn Hop.fails_at(self, pair: Pair, obstacle: Obstacle) -> Bool {
+  claim if result and @obstacles.has(obstacle) { not @passes(pair) }
+
+  @link.cases.any(case => {
+    margin = @open_margin(pair, case) - diffraction_loss(obstacle, pair.beam, case.k_factor)
+    obstacle.spare(pair.beam, case) < 0 or margin < case.min_margin_db
+  })
+}
+
+// For each case, the obstacle that leaves the least room and the one that costs the most signal.
+pub fn Hop.worst_obstacles(self, pair: Pair) -> List<Obstacle> {
+  claim every obstacle in result { @obstacles.has(obstacle) }
+
+  var worst = List<Obstacle>()
+  for case in @link.cases {
+    costliest = @obstacles.max_by(obstacle => diffraction_loss(obstacle, pair.beam, case.k_factor))
+    worst.push(@tightest(pair, case))
+    worst.push(costliest else panic("a survey has points"))
+  }
+
+  worst
 }

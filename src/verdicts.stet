@@ -1,4 +1,5 @@
 // Whether a hop is approved, and with which pairs of mounts.
+import ./clearance { Obstacle }
 import ./hops { Hop, Pair, is_on_free_mounts }
 import ./surveys { Gap }
 
@@ -98,8 +99,10 @@ fn lowest_passing(hop: Hop, pairs: [Pair]) -> List<Pair> {
     }
   }
 
-  var lowest = List<Pair>()
+  // What stopped one pair usually stops the next, which saves going over the whole survey again.
+  var lowest = List<Pair>(), suspects = List<Obstacle>()
   for at, pair in pairs {
+    invariant every suspect in suspects { hop.obstacles.has(suspect) }
     invariant every listed in lowest { pairs[..at].has(listed) and hop.passes(listed) }
 
     // The last one listed has the lowest b of all.
@@ -113,7 +116,8 @@ fn lowest_passing(hop: Hop, pairs: [Pair]) -> List<Pair> {
     }
 
     if lowest.last() is some(listed) and listed.b <= pair.b { continue }
-    if hop.passes(pair) { lowest.push(pair) }
+    if suspects.any(suspect => hop.fails_at(pair, suspect)) { continue }
+    if hop.passes(pair) { lowest.push(pair) } else { suspects += hop.worst_obstacles(pair) }
   }
 
   lowest
