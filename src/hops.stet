@@ -169,6 +169,9 @@ pub fn Hop.tightest_case(self, pair: Pair) -> Case {
 }
 
 fn Hop.least_spare(self, pair: Pair, case: Case) -> Metres {
+  claim every obstacle in @obstacles { result <= obstacle.spare(pair.beam, case) }
+  claim any obstacle in @obstacles { result == obstacle.spare(pair.beam, case) }
+
   @tightest(pair, case).spare(pair.beam, case)
 }
 
