@@ -74,6 +74,22 @@ fn Beam.altitude_over(self, obstacle: Obstacle) -> Metres {
 
 // From the top of the obstacle up to the centre of the beam. It's negative if the view is blocked.
 pub fn Obstacle.clearance(self, beam: Beam, k_factor: KFactor) -> Metres {
+  // It's never overstated, and is short by less than 2 mm.
+  claim @leaves_room(result.units, beam, k_factor, 0)
+  claim not @leaves_room(result.units + 2, beam, k_factor, 0)
+
+  spec path = @length.units
+  spec near = beam.lowest_place(self).units
+  spec diameter = 12_742 * k_factor.units
+  spec weighted = beam.at_a.units * (path - near) + beam.at_b.units * near
+  proof rounding_scales(-weighted, path, -beam.altitude_over(self).units, diameter)
+  proof rounding_scales(
+    @from_a().units * @to_b().units,
+    diameter,
+    @earth_bulge(k_factor).units,
+    path,
+  )
+
   beam.altitude_over(self) - @top() - @earth_bulge(k_factor)
 }
 
@@ -84,25 +100,18 @@ pub fn Obstacle.clear_zone(self, fraction: ZoneFraction) -> Metres {
 // The clearance beyond what the case needs. It's negative if the obstacle is inside the clear zone.
 pub fn Obstacle.spare(self, beam: Beam, case: Case) -> Metres {
   // Rounding never makes a blocked beam look clear, and never refuses one with 3 mm to spare.
-  claim if result >= 0 { @leaves_room(0, beam, case) }
-  claim if @leaves_room(3, beam, case) { result >= 0 }
+  claim if result >= 0 { @leaves_room(0, beam, case.k_factor, case.zone_fraction) }
+  claim if @leaves_room(3, beam, case.k_factor, case.zone_fraction) { result >= 0 }
 
-  spec path = @length.units
-  spec near = beam.lowest_place(self).units
-  spec diameter = 12_742 * case.k_factor.units
-  spec weighted = beam.at_a.units * (path - near) + beam.at_b.units * near
-  proof rounding_scales(-weighted, path, -beam.altitude_over(self).units, diameter)
-  proof rounding_scales(
-    @from_a().units * @to_b().units,
-    diameter,
-    @earth_bulge(case.k_factor).units,
-    path,
-  )
+  // The figure itself, which picks the limiting obstacle, is as close.
+  claim @leaves_room(result.units, beam, case.k_factor, case.zone_fraction)
+  claim not @leaves_room(result.units + 3, beam, case.k_factor, case.zone_fraction)
+
   proof rounding_scales(
     @zone_radius.units * case.zone_fraction.units,
     1_000_000,
     @clear_zone(case.zone_fraction).units,
-    path * diameter,
+    @length.units * 12_742 * case.k_factor.units,
   )
 
   @clearance(beam, case.k_factor) - @clear_zone(case.zone_fraction)
@@ -111,17 +120,23 @@ pub fn Obstacle.spare(self, beam: Beam, case: Case) -> Metres {
 // Whether beam >= ground + trees + bulge + zone + extra, with nothing rounded. Each term is in
 // millimetres, at its worst for where the obstacle may stand, and both sides are multiplied by all
 // three denominators.
-pub spec fn Obstacle.leaves_room(self, extra_mm: Int, beam: Beam, case: Case) -> Bool {
+pub spec fn Obstacle.leaves_room(
+  self,
+  extra_mm: Int,
+  beam: Beam,
+  k_factor: KFactor,
+  fraction: ZoneFraction,
+) -> Bool {
   path = @length.units
   least = @point.least_distance().units
   greatest = @point.greatest_distance().units
-  diameter = 12_742 * case.k_factor.units
+  diameter = 12_742 * k_factor.units
   million = 1_000_000
   rise = beam.at_b.units - beam.at_a.units
   centre = (beam.at_a.units * path + min(rise * least, rise * greatest)) * diameter * million
   solid = (@point.ground.units + @point.trees.units + extra_mm) * path * diameter * million
   bulge = greatest * (path - least) * path * million
-  zone = @zone_radius.units * case.zone_fraction.units * path * diameter
+  zone = @zone_radius.units * fraction.units * path * diameter
   centre >= solid + bulge + zone
 }
 

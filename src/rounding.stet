@@ -66,7 +66,7 @@ pub proof fn passing_pair_is_truly_clear(hop: Hop, pair: Pair, case: Case, at: S
   claim site.is_clear(pair, case)
 
   obstacle = hop.obstacles[at]
-  prove obstacle.leaves_room(0, pair.beam, case)
+  prove obstacle.leaves_room(0, pair.beam, case.k_factor, case.zone_fraction)
   prove site.is_at(obstacle)
   prove pair.beam.at_a == rows[0].ground_m.down() + pair.a
   prove pair.beam.at_b == rows[rows.size - 1].ground_m.down() + pair.b
@@ -179,7 +179,8 @@ proof fn terms_add_up(site: Site, obstacle: Obstacle, pair: Pair, case: Case) {
   spec radius = obstacle.zone_radius.units
   spec square = site.per_mm * site.per_mm
 
-  require site.is_at(obstacle), obstacle.leaves_room(0, pair.beam, case)
+  require site.is_at(obstacle),
+    obstacle.leaves_room(0, pair.beam, case.k_factor, case.zone_fraction)
   require headroom * square <= site.headroom(pair)
   require site.from_a * site.to_b <= distances * square
   require site.zone_radius <= radius * site.per_mm
