@@ -1,8 +1,10 @@
 # Notes
 
 ## Open questions
-- **How large is a large survey gap?** The spec gives no figure. Here it's more than 100 m between two rows, or more than a twentieth of the path, unless the link file sets `max_gap_m`. The report prints the limit that it used. Should there be a ceiling that an engineer can't raise?
-- **What stands between two survey rows?** Nothing is assumed, and clearance is worked out at the rows alone. So every crest and tall tree needs a row of its own.
+- **How large is a large survey gap?** The spec gives no figure. Here it's more than 100 m between two rows, or more than a twentieth of the path, unless the link file sets `max_gap_m`. The report prints the limit that it used. Should there be a ceiling that an engineer can't raise? With `max_gap_m` at 50,000, two 10 m dishes are approved across 50 km of sea on the towers' rows alone, though the earth bulges by 37 m between them.
+- **What stands between two survey rows?** Nothing is assumed, and clearance is worked out at the rows alone. So every crest and tall tree needs a row of its own. Even that can miss something, since the zone widens fastest near a dish. Over level 20 m forest, 3 km at 7.5 GHz, dishes at 20 m and 85 m pass with rows 100 m apart, but lack 0.46 m with a row at every metre. Should the ground and trees be taken to run straight from row to row?
+- **Which obstacle limits a pair?** Here it's the one with the fewest metres to spare. For a dish 3 m up on a hilltop, that can be "ground at 0 m", while a ridge that rules out the next mount down on the far tower is never named. Should it be the obstacle that leaves the smallest share of its zone clear?
+- **Should a survey have to end with a line break?** It needn't, as many editors write none. So a file that's cut inside its last number is read as it stands, and trees of 25 m at tower B become 2 m.
 - **What is an atmospheric case?** Here it's a k-factor, the share of the first Fresnel zone to keep clear, a loss per kilometre for rain and gases, and the signal margin needed. The engineer supplies all four. No figures for Nigeria's climate are built in.
 
 ## Rules that must always hold
@@ -20,7 +22,7 @@
 - Trees in a tower's own row count, so a dish has to be at least as high as they are.
 - Of obstacles that tie, the earliest case's is named, and within a case the one nearest tower A.
 - A case whose line of sight is blocked shows "blocked" in place of a margin.
-- A survey row that's out of order, repeats a distance or has a blank height is bad input. Other columns are ignored.
+- A survey row that's out of order, repeats a distance or has a blank height is bad input. Other columns are ignored, but no two may have the same name.
 - A quoted cell may run over several lines, unless it holds as many commas as a row does. That's bad input, since stray quotes such as ditto marks may have swallowed a row.
 - A tower with no free mount, a link with no cases and an unknown field in the link file are bad input.
 - Survey figures may have any number of decimal places. Trees and ground are rounded up to the millimetre, except that the ground under a tower is rounded down.

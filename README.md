@@ -57,13 +57,15 @@ For a point that's d1 from one tower and d2 from the other, at wavelength λ:
 | Free-space loss | 20 log10(4π hypot(length, difference in altitude) / λ) dB |
 | Diffraction loss | 10 − 20 clearance / F dB at the worst point, if that's positive |
 
+d1 and d2 are distances on the map, and clearance is measured straight up. That understates the zone on a steep path, by under 1% for a beam that climbs 1 in 10 and by 8% for 1 in 3.
+
 The diffraction loss is ITU-R P.530's rough estimate for average terrain. Reflections and multipath fading aren't modelled, so allow for them in `min_margin_db`.
 
 ## What's proved, and what's tested
 **Proved,** for any link and survey that have been read:
 - Only free mounts are listed.
-- In every case, each listed pair keeps its clear zone above every surveyed point. That holds for the survey's unrounded figures and the zone's exact radius, so rounding never makes a blocked beam look clear (src/rounding.stet). The first and last rows are taken to stand exactly at the towers.
-- Once the survey's figures and the zone's radius have been rounded, an obstacle with 3 mm to spare is never refused.
+- In every case, each listed pair keeps its clear zone above every surveyed point. Nothing is proved about what lies between them. It holds for the survey's unrounded figures and the formula's exact radius, so rounding never makes a blocked beam look clear (src/rounding.stet). The first and last rows are taken to stand exactly at the towers.
+- Once the survey's figures and the zone's radius have been rounded, an obstacle's clearance and its room to spare are never overstated, and are short by less than 3 mm. So one with 3 mm to spare is never refused.
 - In every case, each listed pair's margin is at least what's needed. The margin is the transmitted power and both dishes' gains, less the threshold, both towers' losses, the free-space loss, the air's loss and the worst diffraction at any point.
 - The feeder, air and diffraction losses are those of their formulas, on the rounded lengths, rounded up to 0.01 dB.
 - No listed pair could be replaced by a passing pair that's lower at one end and no higher at the other.
@@ -77,6 +79,6 @@ The diffraction loss is ITU-R P.530's rough estimate for average terrain. Reflec
 
 **Only tested:**
 - The free-space loss, and that it's rounded up. The proofs about margins take it as given.
-- Reading the files, and refusing bad ones. A survey's figure is proved to lie between the millimetres that are kept for it, but splitting its cell into a sign, digits and an exponent is only tested. So is choosing the nearer millimetre.
+- Reading the files, so that no row is lost, and refusing bad ones. A survey's figure is proved to lie between the millimetres that are kept for it, but splitting its cell into a sign, digits and an exponent is only tested. So is choosing the nearer millimetre.
 - The report's text, including that it prints each figure and obstacle in the right place, and the other exit codes.
 - That the formulas agree with handbook figures and a separate model (src/model.tests).
