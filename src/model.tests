@@ -41,7 +41,7 @@ fn Weather.case(self) -> Case {
 fn World.link(self) -> Link {
   Link {
     length_m: Metres(5 * @step_m()),
-    max_gap_m: Metres(@step_m()),
+    max_gap_m: 500,
     tower_a: @a.tower(),
     tower_b: @b.tower(),
     radio: Radio { frequency_ghz: Factor(@ghz()), transmit_dbm: 20, threshold_dbm: -80 },
@@ -100,7 +100,7 @@ const caution = Estimate { spare_m: 0.0042, margin_db: 0.08 }
 
 test "the listed pairs and their figures agree with the model" (world: World) {
   link = world.link()
-  hop = samples.hop(link, world.survey_rows())
+  hop = samples.full_hop(link, world.survey_rows())
   lowest = match verdicts.decide(hop) {
     :approved(pairs) => pairs
     :nothing_passes(_) => []

@@ -1,9 +1,10 @@
 import ./links { Link }
 import ./samples
 
+fn report_of(hop: Hop) -> Text { text(hop, verdicts.decide(hop)) }
+
 fn report_on(link: Link, rows: Str = samples.plain_with_tree) -> Text {
-  hop = samples.hop(link, rows)
-  text(hop, verdicts.decide(hop))
+  report_of(samples.full_hop(link, rows))
 }
 
 test "a refusal shows how the highest pair does in each case" {
@@ -16,7 +17,7 @@ test "a refusal shows how the highest pair does in each case" {
   ]
   expect report_on(link) == """
     mast to mast: 10000 m at 10 GHz
-    Survey: 3 points, which may be up to 5000 m apart
+    Survey: 41 points, which may be up to 500 m apart
 
     NOT APPROVED: no pair of free mounts passes every case. The highest fails like this:
 
@@ -73,17 +74,18 @@ test "a beam that just grazes a tree is in sight, and one that's a millimetre lo
 }
 
 test "every large gap is listed, and no other" {
-  link = Link { ..samples.link([30], [30]), max_gap_m: 1000 }
-  rows = [0, 1500, 2500, 4000, 6000, 6001, 10_000].map(distance => "{distance},0,0,").join("\n")
+  link = Link { ..samples.link([30], [30]), length_m: 1000, max_gap_m: 10 }
+  distances = [0, 15, 25, 40, 60, 61] + List.filled_by(91, i => 100 + 10 * i)
+  rows = distances.map(distance => "{distance},0,0,").join("\n")
   refusal = """
     NOT APPROVED: the survey has 4 large gaps to fill in.
-      0 m to 1500 m (1500 m)
-      2500 m to 4000 m (1500 m)
-      4000 m to 6000 m (2000 m)
-      6001 m to 10000 m (3999 m)
+      0 m to 15 m (15 m)
+      25 m to 40 m (15 m)
+      40 m to 60 m (20 m)
+      61 m to 100 m (39 m)
 
     """
-  expect report_on(link, rows).ends_with(refusal)
+  expect report_of(samples.hop(link, rows)).ends_with(refusal)
 }
 
 // The beam is 27 m up at the mango from the lower mount, and 29 m up at the iroko from the higher.

@@ -2,6 +2,7 @@
 import ./hops { Hop }
 import ./links { Case, KFactor, Link, Mounts, Radio, Tower, ZoneFraction }
 import ./surveys { Survey }
+import ./units { Metres }
 
 const link_bytes: [u8] = embed "../example/link.json"
 const survey_bytes: [u8] = embed "../example/survey.csv"
@@ -24,7 +25,7 @@ pub fn tower(take free_mounts_m: Mounts) -> Tower {
 pub fn link(take mounts_a: Mounts, take mounts_b: Mounts) -> Link {
   Link {
     length_m: 10_000,
-    max_gap_m: 5000,
+    max_gap_m: 500,
     tower_a: tower(mounts_a),
     tower_b: tower(mounts_b),
     radio: Radio { frequency_ghz: 10, transmit_dbm: 20, threshold_dbm: -80 },
@@ -35,7 +36,25 @@ pub fn link(take mounts_a: Mounts, take mounts_b: Mounts) -> Link {
 // Over this, that link's beam has to be 20.621 m up halfway.
 pub const plain_with_tree = "0,100,0,\n5000,100,10,tree\n10000,100,0,"
 
+fn read_rows(link: Link, rows: Str) -> Survey {
+  Survey.read("distance_m,ground_m,trees_m,name\n{rows}", link.length_m)
+}
+
 pub fn hop(take over: Link, rows: Str = plain_with_tree) -> Hop {
-  survey = Survey.read("distance_m,ground_m,trees_m,name\n{rows}", over.length_m)
+  survey = read_rows(over, rows)
   Hop.measure(over, survey)
+}
+
+// The same with no large gap. Each fortieth of the path that has no row gets one, on ground that's
+// too low to matter.
+pub fn full_hop(take over: Link, rows: Str = plain_with_tree) -> Hop {
+  var by_distance = Map<Metres, Text>()
+  for i in 1..40 {
+    distance = Metres.units(over.length_m.units * i / 40)
+    by_distance[distance] = "{distance},-500,0,"
+  }
+
+  lines = rows.lines()
+  for i, point in read_rows(over, rows).points { by_distance[point.distance] = lines[i] }
+  hop(over, by_distance.entry_list().sorted_by(row => row.key).map(row => row.value).join("\n"))
 }

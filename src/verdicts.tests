@@ -1,9 +1,9 @@
 import ./links { Link }
 import ./samples
-import ./units { Height }
+import ./units { Height, Metres }
 
 fn listed(link: Link) -> List<(Height, Height)> {
-  :approved(lowest) = decide(samples.hop(link)) else panic("the link wasn't approved")
+  :approved(lowest) = decide(samples.full_hop(link)) else panic("the link wasn't approved")
   lowest.map(pair => (pair.a, pair.b))
 }
 
@@ -25,14 +25,14 @@ test "a pair can pass though the pairs above it and below it fail" {
 }
 
 test "when nothing passes, the highest pair is given to show why" {
-  expect decide(samples.hop(samples.link([20, 10], [15, 5]))) is :nothing_passes(highest)
+  expect decide(samples.full_hop(samples.link([20, 10], [15, 5]))) is :nothing_passes(highest)
     and (highest.a, highest.b) == (20, 15)
 }
 
 test "a large gap prevents approval, however high the dishes are" {
-  link = Link { ..samples.link([500], [500]), max_gap_m: 4999.999 }
-  expect decide(samples.hop(link))
-    == :large_gaps([Gap { from: 0, to: 5000 }, Gap { from: 5000, to: 10_000 }])
+  link = Link { ..samples.link([500], [500]), max_gap_m: 249.999 }
+  gaps = List.filled_by(40, i => Gap { from: Metres(250 * i), to: Metres(250 * (i + 1)) })
+  expect decide(samples.full_hop(link)) == :large_gaps(gaps)
 }
 
 test "a short path isn't approved on the rows at its towers alone" {
