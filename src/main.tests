@@ -101,3 +101,49 @@ test "a wrong command line isn't taken for a verdict" with scenarios {
     expect ran.exit_code == 2 and ran.stdout == ""
   })
 }
+
+fn case_json(name: Str, k_factor: Str = "1.333", zone_fraction: Str = "1") -> Text {
+  """
+    \{"name": "{name}", "k_factor": {k_factor}, "zone_fraction": {zone_fraction},
+     "air_db_per_km": 0.01, "min_margin_db": 20}
+    """
+}
+
+fn tower_json(name: Str, mounts: [Int]) -> Text {
+  """
+    \{"name": "{name}", "free_mounts_m": {mounts},
+     "dish_gain_dbi": 40, "fixed_loss_db": 1, "feeder_db_per_m": 0}
+    """
+}
+
+fn west_to_east(path_fields: Str, west: [Int], east: [Int], cases: [Text]) -> Text {
+  """
+    \{{path_fields}, "tower_a": {tower_json("West", west)}, "tower_b": {tower_json("East", east)},
+     "radio": \{"frequency_ghz": 7.5, "transmit_dbm": 24, "threshold_dbm": -75},
+     "cases": [{cases.join(", ")}]}
+    """
+}
+
+// Bare ground with a row at each step, apart from the given rows.
+fn level_survey(length: Int, step: Int, ground: Int, rows: [Str]) -> Text {
+  level = List.filled_by(length / step + 1, i => "{i * step},{ground},0,")
+  samples.header + samples.overlay(level.join("\n"), rows.join("\n"))
+}
+
+fn expect_report(link: Str, survey: Str, exit_code: u8, stdout: Str) {
+  with_files(link, survey, () => {
+    expect run_command("link.json survey.csv") == CommandResult { exit_code, stdout }
+  })
+}
+
+test "50 km of sea isn't approved on the rows at its towers alone" with scenarios {
+  link = west_to_east(`"length_m": 50000, "max_gap_m": 50000`, [10], [10], [case_json("standard")])
+  expect_report(link, level_survey(50_000, step: 50_000, ground: 0, rows: []), 1, """
+    West to East: 50000 m at 7.5 GHz
+    Survey: 2 points, which may be up to 500 m apart
+
+    NOT APPROVED: the survey has 1 large gap to fill in.
+      0 m to 50000 m (50000 m)
+
+    """)
+}

@@ -1,4 +1,5 @@
 // Inputs that the tests of several modules share.
+import ./figures { Figure }
 import ./hops { Hop }
 import ./links { Case, KFactor, Link, Mounts, Radio, Tower, ZoneFraction }
 import ./surveys { Survey }
@@ -36,25 +37,27 @@ pub fn link(take mounts_a: Mounts, take mounts_b: Mounts) -> Link {
 // Over this, that link's beam has to be 20.621 m up halfway.
 pub const plain_with_tree = "0,100,0,\n5000,100,10,tree\n10000,100,0,"
 
-fn read_rows(link: Link, rows: Str) -> Survey {
-  Survey.read("distance_m,ground_m,trees_m,name\n{rows}", link.length_m)
-}
+pub const header = "distance_m,ground_m,trees_m,name\n"
 
 pub fn hop(take over: Link, rows: Str = plain_with_tree) -> Hop {
-  survey = read_rows(over, rows)
+  survey = Survey.read(header + rows, over.length_m)
   Hop.measure(over, survey)
 }
 
 // The same with no large gap. Each fortieth of the path that has no row gets one, on ground that's
 // too low to matter.
 pub fn full_hop(take over: Link, rows: Str = plain_with_tree) -> Hop {
+  low = List.filled_by(41, i => "{Metres.units(over.length_m.units * i / 40)},-500,0,")
+  hop(over, overlay(low.join("\n"), rows))
+}
+
+// Both sets of rows, in order. Where two have the same distance, the one from `top` is kept.
+pub fn overlay(base: Str, top: Str) -> Text {
   var by_distance = Map<Metres, Text>()
-  for i in 1..40 {
-    distance = Metres.units(over.length_m.units * i / 40)
-    by_distance[distance] = "{distance},-500,0,"
+  for row in base.lines() + top.lines() {
+    distance = Figure.read(row.cut(',').0) else panic("a row begins with its distance")
+    by_distance[distance.nearest] = row
   }
 
-  lines = rows.lines()
-  for i, point in read_rows(over, rows).points { by_distance[point.distance] = lines[i] }
-  hop(over, by_distance.entry_list().sorted_by(row => row.key).map(row => row.value).join("\n"))
+  by_distance.entry_list().sorted_by(row => row.key).map(row => row.value).join("\n")
 }
