@@ -28,6 +28,15 @@ pub fn decide(hop: Hop) -> Verdict {
     every pair in hop.pairs { not hop.passes(pair) }
   }
 
+  // Whatever the link file says, a gap over 500 m or a twentieth of the path is never approved.
+  spec points = hop.survey.points
+  claim if result is :approved(_) {
+    every i in 1..points.size {
+      gap = points[i].distance - points[i - 1].distance
+      gap <= 500 and gap * 20 <= hop.survey.length
+    }
+  }
+
   // A refusal lists exactly the large gaps, or else shows the highest free mount on each tower.
   claim if result is :large_gaps(listed) { hop.survey.are_gaps_over(hop.link.gap_limit(), listed) }
   claim if result is :nothing_passes(highest) {
