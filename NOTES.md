@@ -1,7 +1,6 @@
 # Notes
 
 ## Open questions
-- **How large is a large survey gap?** The spec gives no figure. Here it's more than 100 m between two rows, or more than a twentieth of the path, unless the link file sets `max_gap_m`. The report prints the limit that it used. Should there be a ceiling that an engineer can't raise? With `max_gap_m` at 50,000, two 10 m dishes are approved across 50 km of sea on the towers' rows alone, though the earth bulges by 37 m between them.
 - **What stands between two survey rows?** Nothing is assumed, and clearance is worked out at the rows alone. So every crest and tall tree needs a row of its own. Even that can miss something, since the zone widens fastest near a dish. Over level 20 m forest, 3 km at 7.5 GHz, dishes at 20 m and 85 m pass with rows 100 m apart, but lack 0.46 m with a row at every metre. Should the ground and trees be taken to run straight from row to row?
 - **Which obstacle limits a pair?** Here it's the one with the fewest metres to spare. For a dish 3 m up on a hilltop, that can be "ground at 0 m", while a ridge that rules out the next mount down on the far tower is never named. Should it be the obstacle that leaves the smallest share of its zone clear?
 - **Should a survey have to end with a line break?** It needn't, as many editors write none. So a file that's cut inside its last number is read as it stands, and trees of 25 m at tower B become 2 m.
@@ -12,7 +11,7 @@
 2. Every listed pair keeps the beam's clear zone above every surveyed point and its trees, and has the signal margin that I asked for, in every one of my atmospheric cases.
 3. No listed pair could be replaced by a passing pair that's lower at one end and no higher at the other.
 4. No choice is hidden from me: a pair that passes is listed, or else one that's no higher at either end is.
-5. A survey with a large gap is never approved, and nor is one that stops short of a tower.
+5. A survey with a large gap is never approved, and nor is one that stops short of a tower. Whatever my link file says, a gap of more than 500 m, or more than a twentieth of the path, is large.
 6. Rounding never makes a blocked beam look clear.
 
 ## Other rules

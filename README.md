@@ -32,7 +32,7 @@ The exit code is 0 if the link is approved, 1 if it isn't, 2 for bad input and 3
 | In | Field | Meaning |
 |-|-|-|
 | the file | `length_m` | Distance on the map from tower A to tower B |
-| | `max_gap_m` | Longest stretch allowed between survey rows. The default is 100 m, or a twentieth of the path if that's less |
+| | `max_gap_m` | Longest stretch allowed between survey rows. The default is 100 m. Its ceiling is 500 m, or a twentieth of the path rounded down to the millimetre if that's less. The ceiling is used in place of any limit above it |
 | `tower_a`, `tower_b` | `name` | |
 | | `free_mounts_m` | Heights above the ground where a dish's centre can go |
 | | `dish_gain_dbi` | The dish's gain |
@@ -71,7 +71,7 @@ The diffraction loss is ITU-R P.530's rough estimate for average terrain. Reflec
 - No listed pair could be replaced by a passing pair that's lower at one end and no higher at the other.
 - Unless the survey has a large gap, each passing pair of free mounts is listed, or else one that's no higher at either end is.
 - The limiting obstacle has the least room of any in any case. A tie goes to the earliest case, and then to the obstacle nearest tower A.
-- With distances taken to the millimetre, a survey reaches both towers, and one with a gap over the limit is never approved. Its refusal lists exactly those gaps, in order.
+- With distances taken to the millimetre, a survey reaches both towers, and one with a gap over the limit is never approved. Its refusal lists exactly those gaps, in order. Whatever the link file says, a gap of more than 500 m, or more than a twentieth of the path, is never approved.
 - If no pair passes, the refusal shows the highest free mount on each tower.
 - Once a link has been judged, the exit code is 0 just when it was approved and the report was written.
 

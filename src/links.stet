@@ -45,16 +45,16 @@ pub data Case {
 // Unknown fields are refused, so that a misspelled one can't go unnoticed.
 pub fn Link.read(source: Str) -> Link { json.decode_strict<Link>(source) }
 
-// The longest stretch that may go unsurveyed. The default shrinks with a short path, which could
-// otherwise be approved with no rows but those at its towers.
-pub fn Link.gap_limit(self) -> Distance {
-  claim if @max_gap_m is some(chosen) {
-    result == chosen
-  } else {
-    result <= 100
-      and result * 20 <= @length_m
-      and (result == 100 or (result.units + 1) * 20 > @length_m.units)
-  }
+// The most that a link file can allow between survey rows. It shrinks with a short path, which
+// could otherwise be approved with no rows but those at its towers.
+fn Link.gap_ceiling(self) -> Distance { min(500, Metres.units(@length_m.units / 20)) }
 
-  @max_gap_m else min(100, Metres.units(@length_m.units / 20))
+// The longest stretch that may go unsurveyed.
+pub fn Link.gap_limit(self) -> Distance {
+  // It's the longest that's within what was asked for, 500 m and a twentieth of the path.
+  spec asked = @max_gap_m else 100
+  claim result <= asked and result <= 500 and result * 20 <= @length_m
+  claim result == asked or result == 500 or (result.units + 1) * 20 > @length_m.units
+
+  min(@max_gap_m else 100, @gap_ceiling())
 }

@@ -22,6 +22,13 @@ test "a short path's default gap limit is a twentieth of its length" {
   expect Link { ..samples.link([1], [1]), length_m: 300, max_gap_m: none }.gap_limit() == 15
 }
 
+test "the gap limit is at most 500 m, and a twentieth of the path rounded down" {
+  link = Link { ..samples.link([1], [1]), max_gap_m: each(500, 500.001, 50_000) }
+  expect Link { ..link, length_m: 50_000 }.gap_limit() == 500
+  expect Link { ..link, length_m: 9999.999 }.gap_limit() == 499.999
+  expect Link { ..link, length_m: 1 }.gap_limit() == 0.05
+}
+
 test "a file may begin with a byte-order mark" {
   expect Link.read("\u{feff}{samples.link_json()}").length_m == 12_000
 }
