@@ -10,6 +10,7 @@ pub type Allowance = Decibels where 0 <= it <= 1000
 pub type LossRate = Factor where 0 <= it <= 1000
 pub type KFactor = Factor where 0.01 <= it <= 1_000_000
 pub type ZoneFraction = Factor where 0 <= it <= 10
+pub type MaxGap = Metres where it >= 0  // One that's too large gives way to the ceiling.
 pub type Mounts = List<Height> where it.size > 0, "needs at least one free position"
 
 // With no cases, every pair would pass them all.
@@ -17,7 +18,7 @@ pub type Cases = List<Case> where it.size > 0, "needs at least one case"
 
 pub data Link is Json {
   length_m: PathLength,
-  max_gap_m: Distance?,
+  max_gap_m: MaxGap?,
   tower_a: Tower,
   tower_b: Tower,
   radio: Radio,

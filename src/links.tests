@@ -29,6 +29,13 @@ test "the gap limit is at most 500 m, and a twentieth of the path rounded down" 
   expect Link { ..link, length_m: 1 }.gap_limit() == 0.05
 }
 
+test "max_gap_m may be longer than any path, but not negative" {
+  example = `"max_gap_m": 500`
+  number = each("0", "1000000", "1000000.001", "999999999999")
+  expect refusal(example, `"max_gap_m": ` + number) == "accepted"
+  expect refusal(example, `"max_gap_m": -0.001`) == `"max_gap_m": must be at least 0`
+}
+
 test "a file may begin with a byte-order mark" {
   expect Link.read("\u{feff}{samples.link_json()}").length_m == 12_000
 }
@@ -58,7 +65,6 @@ test "a link with no atmospheric cases is refused" {
 test "a number may be at either end of its range, but not beyond it" {
   (field, example, too_low, lowest, highest, too_high) = each(
     ("length_m", "12000", "0.999", "1", "1000000", "1000000.001"),
-    ("max_gap_m", "500", "-0.001", "0", "1000000", "1000000.001"),
     ("dish_gain_dbi", "36.5", "-1000.01", "-1000", "1000", "1000.01"),
     ("fixed_loss_db", "1", "-0.01", "0", "1000", "1000.01"),
     ("feeder_db_per_m", "0.05", "-0.000001", "0", "1000", "1000.000001"),
