@@ -10,7 +10,7 @@ It needs Linux with the GNU C library, whose `hypot`, `sqrt` and `log10` it call
 The example's figures are made up. [Its report](example/report.txt) begins:
 
     Moniya to Ijaye: 12000 m at 7.5 GHz
-    Survey: 25 points, which may be up to 500 m apart
+    Survey: 25 points, largest gap 500 m, limit 500 m
 
     APPROVED: 3 choices of lowest heights.
 
@@ -32,7 +32,7 @@ The exit code is 0 if the link is approved, 1 if it isn't, 2 for bad input and 3
 | In | Field | Meaning |
 |-|-|-|
 | the file | `length_m` | Distance on the map from tower A to tower B |
-| | `max_gap_m` | Longest stretch allowed between survey rows. The default is 100 m. Its ceiling is 500 m, or a twentieth of the path rounded down to the millimetre if that's less. The ceiling is used in place of any limit above it |
+| | `max_gap_m` | Longest stretch allowed between survey rows. The default is 100 m. Its ceiling is 500 m, or a twentieth of the path rounded down to the millimetre if that's less. The ceiling is used in place of any limit above it. If that limit was yours, the report adds "(the most allowed on this path)" |
 | `tower_a`, `tower_b` | `name` | |
 | | `free_mounts_m` | Heights above the ground where a dish's centre can go |
 | | `dish_gain_dbi` | The dish's gain |

@@ -1,5 +1,5 @@
 Moniya to Ijaye: 12000 m at 7.5 GHz
-Survey: 25 points, which may be up to 500 m apart
+Survey: 25 points, largest gap 500 m, limit 500 m
 
 APPROVED: 3 choices of lowest heights.
 

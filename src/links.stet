@@ -50,6 +50,10 @@ pub fn Link.read(source: Str) -> Link { json.decode_strict<Link>(source) }
 // could otherwise be approved with no rows but those at its towers.
 fn Link.gap_ceiling(self) -> Distance { min(500, Metres.units(@length_m.units / 20)) }
 
+pub fn Link.is_max_gap_over_ceiling(self) -> Bool {
+  @max_gap_m is some(asked) and asked > @gap_ceiling()
+}
+
 // The longest stretch that may go unsurveyed.
 pub fn Link.gap_limit(self) -> Distance {
   // It's the longest that's within what was asked for, 500 m and a twentieth of the path.

@@ -24,9 +24,16 @@ fn heading(hop: Hop) -> List<Text> {
   frequency = link.radio.frequency_ghz.text().without_trailing_zeros()
   [
     "{link.tower_a.name} to {link.tower_b.name}: {metres_text(hop.survey.length)} at {frequency} GHz",
-    "Survey: {hop.survey.points.size} points, which may be up to {metres_text(link.gap_limit())} apart",
+    survey_summary(hop),
     "",
   ]
+}
+
+fn survey_summary(hop: Hop) -> Text {
+  largest = metres_text(hop.survey.largest_gap())
+  limit = metres_text(hop.link.gap_limit())
+  remark = if hop.link.is_max_gap_over_ceiling() { " (the most allowed on this path)" } else { "" }
+  "Survey: {hop.survey.points.size} points, largest gap {largest}, limit {limit}{remark}"
 }
 
 fn approval(hop: Hop, lowest: [Pair]) -> List<Text> {

@@ -1,4 +1,4 @@
-import ./links { Link }
+import ./links { Link, MaxGap }
 import ./samples
 
 fn report_of(hop: Hop) -> Text { text(hop, verdicts.decide(hop)) }
@@ -17,7 +17,7 @@ test "a refusal shows how the highest pair does in each case" {
   ]
   expect report_on(link) == """
     mast to mast: 10000 m at 10 GHz
-    Survey: 41 points, which may be up to 500 m apart
+    Survey: 41 points, largest gap 250 m, limit 500 m
 
     NOT APPROVED: no pair of free mounts passes every case. The highest fails like this:
 
@@ -115,9 +115,21 @@ test "each pair has its own free-space loss" {
     == ["  Free-space loss: 94.39 dB", "  Free-space loss: 92.45 dB"]
 }
 
-test "the heading gives the gap limit that was used" {
-  link = Link { ..samples.link([30], [30]), length_m: 300, max_gap_m: none }
-  expect report_on(link, "0,0,0,\n300,0,0,").contains("which may be up to 15 m apart")
+fn second_line(max_gap_m: MaxGap?, distances: [Int] = [0, 300]) -> Text {
+  link = Link { ..samples.link([30], [30]), length_m: 300, max_gap_m }
+  report_of(samples.hop(link, distances.map(distance => "{distance},0,0,").join("\n"))).lines()[1]
+}
+
+test "the heading gives the gap limit that was used, and says if the file asked for more" {
+  expect second_line(none).ends_with(", limit 15 m")
+  expect second_line(14.999).ends_with(", limit 14.999 m")
+  expect second_line(15).ends_with(", limit 15 m")
+  expect second_line(15.001).ends_with(", limit 15 m (the most allowed on this path)")
+}
+
+test "the heading gives the largest gap, wherever it is" {
+  distances = each([0, 200, 250, 300], [0, 50, 250, 300], [0, 50, 100, 300])
+  expect second_line(none, distances) == "Survey: 4 points, largest gap 200 m, limit 15 m"
 }
 
 expect report_on(samples.link([30], [30])).contains("APPROVED: 1 choice of lowest heights.")

@@ -158,3 +158,15 @@ pub fn Survey.gaps_over(self, limit: Distance) -> List<Gap> {
 
   gaps
 }
+
+pub fn Survey.largest_gap(self) -> Distance {
+  claim not @has_gap_over(result)
+  claim any i in 1..@points.size { @points[i].distance - @points[i - 1].distance == result }
+
+  var largest: Distance = @points[1].distance - @points[0].distance
+  for i in 2..@points.size {
+    largest = max(largest, @points[i].distance - @points[i - 1].distance)
+  }
+
+  largest
+}
