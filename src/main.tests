@@ -160,3 +160,23 @@ test "a gap that's a millimetre over a twentieth of the path is refused" with sc
 
     """)
 }
+
+test "a low dish on a hilltop is limited by the ridge, and not by its own foot" with scenarios {
+  cases = [case_json("standard"), case_json("subrefraction", "0.5", "0.6")]
+  link = west_to_east(`"length_m": 12000, "max_gap_m": 500`, [3], [18, 30, 42], cases)
+  rows = ["0,300,0,", "7000,266,0,ridge", "12000,240,0,"]
+  expect_report(link, level_survey(12_000, step: 500, ground: 200, rows: rows), 0, """
+    West to East: 12000 m at 7.5 GHz
+    Survey: 25 points, largest gap 500 m, limit 500 m
+
+    APPROVED: 1 choice of lowest heights.
+
+    West 3 m, East 30 m
+      Limiting obstacle: ridge at 7000 m, with 4.891 m to spare (standard)
+      Free-space loss: 131.54 dB
+      Case             Margin     Needs  Clearance     Needs  Over             Result
+      standard       45.33 dB  20.00 dB   15.689 m  10.798 m  ridge at 7000 m  passes
+      subrefraction  45.33 dB  20.00 dB   12.256 m   6.479 m  ridge at 7000 m  passes
+
+    """)
+}
