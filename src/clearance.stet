@@ -29,6 +29,8 @@ pub spec fn Obstacle.has_zone_of(self, frequency: Gigahertz) -> Bool {
   is_root_rounded_up(@zone_radius.units, 299_792_458 * near * far, frequency.units * @length.units)
 }
 
+pub spec fn Obstacle.is_between_towers(self) -> Bool { 0 < @point.distance < @length }
+
 pub fn Obstacle.measure(point: Point, length: PathLength, frequency: Gigahertz) -> Obstacle {
   require point.is_on_path(length)
   claim result.has_zone_of(frequency)

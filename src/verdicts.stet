@@ -60,6 +60,23 @@ pub fn decide(hop: Hop) -> Verdict {
     }
   }
 
+  // A listed pair's limiting obstacle stands between the towers, and no row between them, in any
+  // case, has a smaller share of its zone to spare.
+  claim if result is :approved(lowest) {
+    every listed in lowest {
+      limiting_case = hop.tightest_case(listed)
+      limiting = hop.tightest(listed, limiting_case)
+      limiting.is_between_towers() and every case in hop.link.cases {
+        every other in hop.obstacles {
+          if other.is_between_towers() {
+            limiting.spare(listed.beam, limiting_case).units * other.zone_radius.units
+              <= other.spare(listed.beam, case).units * limiting.zone_radius.units
+          }
+        }
+      }
+    }
+  }
+
   // No passing pair could replace a listed one.
   claim if result is :approved(lowest) {
     every pair in hop.pairs {
