@@ -2,7 +2,6 @@
 
 ## Open questions
 - **What stands between two survey rows?** Nothing is assumed, and clearance is worked out at the rows alone. So every crest and tall tree needs a row of its own. Even that can miss something, since the zone widens fastest near a dish. Over level 20 m forest, 3 km at 7.5 GHz, dishes at 20 m and 85 m pass with rows 100 m apart, but lack 0.46 m with a row at every metre. Should the ground and trees be taken to run straight from row to row?
-- **Which obstacle limits a pair?** Here it's the one with the fewest metres to spare. For a dish 3 m up on a hilltop, that can be "ground at 0 m", while a ridge that rules out the next mount down on the far tower is never named. Should it be the obstacle that leaves the smallest share of its zone clear?
 - **Should a survey have to end with a line break?** It needn't, as many editors write none. So a file that's cut inside its last number is read as it stands, and trees of 25 m at tower B become 2 m.
 - **What is an atmospheric case?** Here it's a k-factor, the share of the first Fresnel zone to keep clear, a loss per kilometre for rain and gases, and the signal margin needed. The engineer supplies all four. No figures for Nigeria's climate are built in.
 
@@ -13,6 +12,8 @@
 4. No choice is hidden from me: a pair that passes is listed, or else one that's no higher at either end is.
 5. A survey with a large gap is never approved, and nor is one that stops short of a tower. Whatever my link file says, a gap of more than 500 m, or more than a twentieth of the path, is large.
 6. Rounding never makes a blocked beam look clear.
+7. A listed pair's limiting obstacle stands between the towers, and no row between them, in any case, has a smaller share of its zone to spare.
+8. An obstructed case always names a row that has too little room, and no row in that case lacks more.
 
 ## Other rules
 - A clearance, a margin or a gap that exactly equals its limit, once rounded, is accepted.

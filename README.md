@@ -22,7 +22,11 @@ The example's figures are made up. [Its report](example/report.txt) begins:
       subrefraction  33.83 dB  20.00 dB    7.012 m  5.691 m  teak plantation at 3000 m  passes
       heavy rain     15.95 dB  10.00 dB    9.660 m  5.691 m  teak plantation at 3000 m  passes
 
-*Margin* is how far the received signal is above the radio's threshold. *Clearance* runs from the top of that case's tightest obstacle up to the centre of the beam. The *limiting obstacle* has the fewest metres to spare in any case.
+*Margin* is how far the received signal is above the radio's threshold. *Clearance* runs from the top of that case's obstacle up to the centre of the beam.
+
+One rule picks a case's obstacle, from that case's rows, and the pair's *limiting obstacle*, from all rows in all cases:
+- If any row has too little room, it's the one that lacks the most metres. That may be a tower's own row.
+- Otherwise it's the row between the towers whose room to spare is the smallest share of the first Fresnel zone's whole radius there.
 
 The exit code is 0 if the link is approved, 1 if it isn't, 2 for bad input and 3 if the report couldn't be written. A refusal lists the survey's large gaps, or else shows how the highest pair fails.
 
@@ -70,7 +74,8 @@ The diffraction loss is ITU-R P.530's rough estimate for average terrain. Reflec
 - The feeder, air and diffraction losses are those of their formulas, on the rounded lengths, rounded up to 0.01 dB.
 - No listed pair could be replaced by a passing pair that's lower at one end and no higher at the other.
 - Unless the survey has a large gap, each passing pair of free mounts is listed, or else one that's no higher at either end is.
-- The limiting obstacle has the least room of any in any case. A tie goes to the earliest case, and then to the obstacle nearest tower A.
+- Each case's obstacle, and each pair's limiting obstacle, is the one that the rule above picks. Shares are compared exactly, on lengths that are rounded to the millimetre. A tie goes to the earliest case, and then to the obstacle nearest tower A.
+- So a listed pair's limiting obstacle stands between the towers, and no row between them, in any case, has a smaller share of its zone to spare. An obstructed case's obstacle has too little room, and no row in that case lacks more.
 - With distances taken to the millimetre, a survey reaches both towers, and one with a gap over the limit is never approved. Its refusal lists exactly those gaps, in order. Whatever the link file says, a gap of more than 500 m, or more than a twentieth of the path, is never approved.
 - If no pair passes, the refusal shows the highest free mount on each tower.
 - Once a link has been judged, the exit code is 0 just when it was approved and the report was written.

@@ -20,9 +20,9 @@ Moniya 36 m, Ijaye 27 m
   heavy rain     15.65 dB  10.00 dB   10.410 m  5.691 m  teak plantation at 3000 m  passes
 
 Moniya 45 m, Ijaye 21 m
-  Limiting obstacle: iroko tree at 9500 m, with 2.164 m to spare (standard)
+  Limiting obstacle: granite outcrop at 8500 m, with 2.334 m to spare (standard)
   Free-space loss: 131.54 dB
-  Case             Margin     Needs  Clearance    Needs  Over                  Result
-  standard       33.08 dB  30.00 dB   11.059 m  8.895 m  iroko tree at 9500 m  passes
-  subrefraction  33.08 dB  20.00 dB    8.730 m  5.337 m  iroko tree at 9500 m  passes
-  heavy rain     15.20 dB  10.00 dB   11.059 m  5.337 m  iroko tree at 9500 m  passes
+  Case             Margin     Needs  Clearance    Needs  Over                       Result
+  standard       33.08 dB  30.00 dB   12.289 m  9.955 m  granite outcrop at 8500 m  passes
+  subrefraction  33.08 dB  20.00 dB    9.371 m  5.973 m  granite outcrop at 8500 m  passes
+  heavy rain     15.20 dB  10.00 dB   12.289 m  5.973 m  granite outcrop at 8500 m  passes

@@ -2,6 +2,7 @@
 // millimetre in the direction that leaves less room.
 import ./libm { Libm }
 import ./links { Case, Gigahertz, KFactor, ZoneFraction }
+import ./rooms { Room }
 import ./roots { is_root_rounded_up, root_rounded_up }
 import ./surveys { Point }
 import ./units { Distance, Metres, PathLength, light_metres_per_second, wavelength }
@@ -117,6 +118,10 @@ pub fn Obstacle.spare(self, beam: Beam, case: Case) -> Metres {
   )
 
   @clearance(beam, case.k_factor) - @clear_zone(case.zone_fraction)
+}
+
+pub fn Obstacle.room(self, beam: Beam, case: Case) -> Room {
+  Room { spare: @spare(beam, case), zone_radius: @zone_radius }
 }
 
 // Whether beam >= ground + trees + bulge + zone + extra, with nothing rounded. Each term is in

@@ -3,6 +3,7 @@
 import ./clearance { Beam, Obstacle }
 import ./links { Case, Link }
 import ./losses { Diffraction, Span, diffraction_loss, tower_loss }
+import ./rooms { Room, ranks_are_exact }
 import ./surveys { Survey }
 import ./units { Decibels, Height, Metres }
 
@@ -40,6 +41,9 @@ pub type Hop {
   // Each zone is that of the link's radio, and each span that of its own pair.
   claim every obstacle in @obstacles { obstacle.has_zone_of(@link.radio.frequency_ghz) }
   claim every pair in @pairs { pair.span.has_length_of(@survey.length, pair.beam) }
+
+  // Only a tower's own row has a zone with no width.
+  claim every obstacle in @obstacles { (obstacle.zone_radius > 0) == obstacle.is_between_towers() }
 
 pub spec fn is_on_free_mounts(pair: Pair, link: Link, survey: Survey) -> Bool {
   link.tower_a.free_mounts_m.has(pair.a)
@@ -134,45 +138,73 @@ fn Hop.worst_diffraction(self, pair: Pair, case: Case) -> Diffraction {
   worst
 }
 
-// The obstacle with the least room to spare. Of several that tie, it's the one nearest tower A.
+// The obstacle that's named for a case. Of several that tie, it's the one nearest tower A.
 pub fn Hop.tightest(self, pair: Pair, case: Case) -> Obstacle {
   claim @obstacles.has(result)
   claim every other in @obstacles {
-    result.spare(pair.beam, case) <= other.spare(pair.beam, case)
+    not other.room(pair.beam, case).is_tighter_than(result.room(pair.beam, case))
   }
 
   claim every other in @obstacles {
     if other.point.distance < result.point.distance {
-      result.spare(pair.beam, case) < other.spare(pair.beam, case)
+      result.room(pair.beam, case).is_tighter_than(other.room(pair.beam, case))
     }
   }
 
-  @obstacles.min_by(obstacle => obstacle.spare(pair.beam, case)) else panic("a survey has points")
+  // An obstructed case names a row that has too little room, and no row lacks more.
+  claim if not @is_clear(pair, case) {
+    spare = result.spare(pair.beam, case)
+    spare < 0 and every other in @obstacles { spare <= other.spare(pair.beam, case) }
+  }
+
+  proof ranks_are_exact()
+  @obstacles.min_by(obstacle => obstacle.room(pair.beam, case).rank())
+    else panic("a survey has points")
 }
 
-// The case with the least room to spare. Of several that tie, it's the first.
+// The case whose obstacle is the pair's limiting one. Of several that tie, it's the first.
 pub fn Hop.tightest_case(self, pair: Pair) -> Case {
-  // Its tightest obstacle, which is the limiting one, has the least room of any in any case.
+  // No obstacle is tighter than the limiting one, in any case.
   claim every case in @link.cases {
     every obstacle in @obstacles {
-      @least_spare(pair, result) <= obstacle.spare(pair.beam, case)
+      not obstacle.room(pair.beam, case).is_tighter_than(@least_room(pair, result))
     }
   }
 
   claim any at, case in @link.cases {
     case == result and every earlier in @link.cases[..at] {
-      @least_spare(pair, result) < @least_spare(pair, earlier)
+      @least_room(pair, result).is_tighter_than(@least_room(pair, earlier))
     }
   }
 
-  @link.cases.min_by(case => @least_spare(pair, case)) else panic("a link has cases")
+  claim if @passes(pair) and @obstacles.size > 2 {
+    @has_least_share(pair, @tightest(pair, result), result)
+  }
+
+  // A row between the towers is tighter than a tower's own row that has enough room.
+  prove if @obstacles.size > 2 { @obstacles[1].is_between_towers() }
+  proof ranks_are_exact()
+  @link.cases.min_by(case => @least_room(pair, case).rank()) else panic("a link has cases")
 }
 
-fn Hop.least_spare(self, pair: Pair, case: Case) -> Metres {
-  claim every obstacle in @obstacles { result <= obstacle.spare(pair.beam, case) }
-  claim any obstacle in @obstacles { result == obstacle.spare(pair.beam, case) }
+// Whether the obstacle stands between the towers, and no row between them, in any case, has a
+// smaller share of its zone to spare.
+pub spec fn Hop.has_least_share(self, pair: Pair, obstacle: Obstacle, its_case: Case) -> Bool {
+  obstacle.is_between_towers() and every case in @link.cases {
+    every other in @obstacles {
+      if other.is_between_towers() {
+        obstacle.spare(pair.beam, its_case).units * other.zone_radius.units
+          <= other.spare(pair.beam, case).units * obstacle.zone_radius.units
+      }
+    }
+  }
+}
 
-  @tightest(pair, case).spare(pair.beam, case)
+fn Hop.least_room(self, pair: Pair, case: Case) -> Room {
+  claim every obstacle in @obstacles { not obstacle.room(pair.beam, case).is_tighter_than(result) }
+  claim any obstacle in @obstacles { result == obstacle.room(pair.beam, case) }
+
+  @tightest(pair, case).room(pair.beam, case)
 }
 
 pub fn Hop.is_in_sight(self, pair: Pair, case: Case) -> Bool {
@@ -213,7 +245,7 @@ pub fn Hop.fails_at(self, pair: Pair, obstacle: Obstacle) -> Bool {
   })
 }
 
-// For each case, the obstacle that leaves the least room and the one that costs the most signal.
+// For each case, the tightest obstacle and the one that costs the most signal.
 pub fn Hop.worst_obstacles(self, pair: Pair) -> List<Obstacle> {
   claim every obstacle in result { @obstacles.has(obstacle) }
 

@@ -58,13 +58,13 @@ fn World.survey_rows(self) -> Text {
   rows
 }
 
-data Estimate { spare_m: F64, margin_db: F64 }
+data Estimate { spare_m: F64, margin_db: F64, share: F64 = 0.0 }
 
 fn World.estimate(self, a: F64, b: F64, case: Case) -> Estimate {
   path = F64(5 * @step_m())
   dish_a = F64(@spots[0].ground_m()) + a
   rise = F64(@spots[5].ground_m()) + b - dish_a
-  var spare_m = F64.infinity(), diffraction = 0.0
+  var spare_m = F64.infinity(), share = F64.infinity(), diffraction = 0.0
   for i, spot in @spots {
     near = F64(i * @step_m())
     far = path - near
@@ -72,14 +72,17 @@ fn World.estimate(self, a: F64, b: F64, case: Case) -> Estimate {
     room = dish_a + rise * near / path - F64(spot.ground_m() + spot.trees) - bulge
     zone = (299_792_458.0 / (F64(@ghz()) * 1e9) * near * far / path).sqrt()
     spare_m = min(spare_m, room - F64(case.zone_fraction) * zone)
-    if zone > 0.0 { diffraction = max(diffraction, 10.0 - 20.0 * room / zone) }
+    if zone > 0.0 {
+      share = min(share, room / zone - F64(case.zone_fraction))
+      diffraction = max(diffraction, 10.0 - 20.0 * room / zone)
+    }
   }
 
   km = (path * path + rise * rise).sqrt() / 1000.0
   free_space = 92.447_783_221_883 + 20.0 * km.log10() + 20.0 * F64(@ghz()).log10()
   feeders = 2.0 + 0.03 * (F64(@a.feeder) * a + F64(@b.feeder) * b)
   lost = free_space + km * F64(case.air_db_per_km) + diffraction + feeders
-  Estimate { spare_m, margin_db: 20.0 + F64(60 + @a.gain + @b.gain) - lost + 80.0 }
+  Estimate { spare_m, margin_db: 20.0 + F64(60 + @a.gain + @b.gain) - lost + 80.0, share }
 }
 
 fn World.passes(self, a: Metres, b: Metres, by: Estimate) -> Bool {
@@ -113,9 +116,16 @@ test "the listed pairs and their figures agree with the model" (world: World) {
     expect lowest.count(other => other.a <= pair.a and other.b <= pair.b) == 1
     for case in link.cases {
       estimate = world.estimate(F64(pair.a), F64(pair.b), case)
-      spare = hop.tightest(pair, case).spare(pair.beam, case)
+      spare = hop.obstacles.map(obstacle => obstacle.spare(pair.beam, case)).min()
+        else panic("a survey has points")
       expect -noise <= estimate.spare_m - F64(spare) <= caution.spare_m
       expect -noise <= estimate.margin_db - F64(hop.margin(pair, case)) <= caution.margin_db
+
+      // The named obstacle has the model's smallest share, of a radius that's up to 1 mm less.
+      named = hop.tightest(pair, case)
+      shortfall = estimate.share * F64(named.zone_radius) - F64(named.spare(pair.beam, case))
+      expect 0 < named.point.distance < link.length_m
+      expect -noise <= shortfall <= caution.spare_m + 0.001 * estimate.share
     }
   }
 

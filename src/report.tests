@@ -102,9 +102,9 @@ test "each pair has its own limiting case, and each case its own obstacle" {
     "  Limiting obstacle: iroko at 5000 m, with 0.919 m to spare (bent)",
   ]
 
-  level = report_on(Link { ..samples.link([30], [30]), cases: link.cases }, rows)
-  expect level.contains("wide  27.55 dB  0.00 dB    6.999 m  3.774 m  mango at 500 m")
-  expect level.contains("bent  21.98 dB  0.00 dB    1.919 m  0.000 m  iroko at 5000 m")
+  level = report_on(Link { ..samples.link([29], [29]), cases: link.cases }, rows)
+  expect level.contains("wide  27.55 dB  0.00 dB    5.999 m  3.774 m  mango at 500 m")
+  expect level.contains("bent  19.67 dB  0.00 dB    0.919 m  0.000 m  iroko at 5000 m")
 }
 
 // The handbook gives 92.45 dB for 100 m at 10 GHz, and 94.39 dB for 125 m.

@@ -60,20 +60,11 @@ pub fn decide(hop: Hop) -> Verdict {
     }
   }
 
-  // A listed pair's limiting obstacle stands between the towers, and no row between them, in any
-  // case, has a smaller share of its zone to spare.
+  // A listed pair's limiting obstacle stands between the towers, and has the least share to spare.
   claim if result is :approved(lowest) {
     every listed in lowest {
-      limiting_case = hop.tightest_case(listed)
-      limiting = hop.tightest(listed, limiting_case)
-      limiting.is_between_towers() and every case in hop.link.cases {
-        every other in hop.obstacles {
-          if other.is_between_towers() {
-            limiting.spare(listed.beam, limiting_case).units * other.zone_radius.units
-              <= other.spare(listed.beam, case).units * limiting.zone_radius.units
-          }
-        }
-      }
+      case = hop.tightest_case(listed)
+      hop.has_least_share(listed, hop.tightest(listed, case), case)
     }
   }
 
@@ -100,6 +91,9 @@ pub fn decide(hop: Hop) -> Verdict {
 
   gaps = hop.survey.gaps_over(hop.link.gap_limit())
   if not gaps.is_empty() { return :large_gaps(gaps) }
+
+  // With no large gap, there's a row between the towers.
+  prove hop.obstacles.size > 2
   pairs = hop.pairs.sorted_by(pair => (pair.a, pair.b))
   lowest = lowest_passing(hop, pairs)
   if not lowest.is_empty() { return :approved(lowest) }
