@@ -1,9 +1,7 @@
 # Notes
 
 ## Open questions
-- **What stands between two survey rows?** Nothing is assumed, and clearance is worked out at the rows alone. So every crest and tall tree needs a row of its own. Even that can miss something, since the zone widens fastest near a dish. Over level 20 m forest, 3 km at 7.5 GHz, dishes at 20 m and 85 m pass with rows 100 m apart, but lack 0.46 m with a row at every metre. Should the ground and trees be taken to run straight from row to row?
-- **Should a survey have to end with a line break?** It needn't, as many editors write none. So a file that's cut inside its last number is read as it stands, and trees of 25 m at tower B become 2 m.
-- **What is an atmospheric case?** Here it's a k-factor, the share of the first Fresnel zone to keep clear, a loss per kilometre for rain and gases, and the signal margin needed. The engineer supplies all four. No figures for Nigeria's climate are built in.
+None.
 
 ## Rules that must always hold
 1. I'm only told to mount a dish at a position that I said is free.

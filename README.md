@@ -49,7 +49,9 @@ The exit code is 0 if the link is approved, 1 if it isn't, 2 for bad input and 3
 | | `air_db_per_km` | Loss to rain and gases, averaged over the whole path |
 | | `min_margin_db` | Margin needed after all losses |
 
-**The survey** is CSV, like [example/survey.csv](example/survey.csv), with the columns `distance_m` (from tower A), `ground_m` (above sea level), `trees_m` (above the ground) and, if you like, `name`. Rows go in order from 0 to `length_m`, and the first and last give the ground at the towers. Clearance is checked at the rows alone, so give every crest and tall tree a row. Count buildings and expected growth in `trees_m`.
+**The survey** is CSV, like [example/survey.csv](example/survey.csv), with the columns `distance_m` (from tower A), `ground_m` (above sea level), `trees_m` (above the ground) and, if you like, `name`. Rows go in order from 0 to `length_m`, and the first and last give the ground at the towers. Clearance is checked at the rows alone, so give every crest and tall tree a row. The zone widens fastest near a dish, so rows need to be closer there when trees or ground come near the dish's height. Count buildings and expected growth in `trees_m`.
+
+A survey needn't end with a line break, so a file that's cut off inside its last row may be read as it stands.
 
 ## How it's worked out
 For a point that's d1 from one tower and d2 from the other, at wavelength λ:
@@ -77,6 +79,7 @@ The diffraction loss is ITU-R P.530's rough estimate for average terrain. Reflec
 - Each case's obstacle, and each pair's limiting obstacle, is the one that the rule above picks. Shares are compared exactly, on lengths that are rounded to the millimetre. A tie goes to the earliest case, and then to the obstacle nearest tower A.
 - So a listed pair's limiting obstacle stands between the towers, and no row between them, in any case, has a smaller share of its zone to spare. An obstructed case's obstacle has too little room, and no row in that case lacks more.
 - With distances taken to the millimetre, a survey reaches both towers, and one with a gap over the limit is never approved. Its refusal lists exactly those gaps, in order. Whatever the link file says, a gap of more than 500 m, or more than a twentieth of the path, is never approved.
+- The figure for the largest gap is the greatest distance between two neighbouring rows.
 - If no pair passes, the refusal shows the highest free mount on each tower.
 - Once a link has been judged, the exit code is 0 just when it was approved and the report was written.
 
