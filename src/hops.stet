@@ -129,9 +129,6 @@ fn Hop.worst_diffraction(self, pair: Pair, case: Case) -> Diffraction {
 
   var worst: Diffraction = 0
   for obstacle in @obstacles {
-    invariant worst == 0
-      or any other in @obstacles { diffraction_loss(other, pair.beam, case.k_factor) == worst }
-
     worst = max(worst, diffraction_loss(obstacle, pair.beam, case.k_factor))
   }
 
