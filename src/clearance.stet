@@ -121,6 +121,8 @@ pub fn Obstacle.spare(self, beam: Beam, case: Case) -> Metres {
 }
 
 pub fn Obstacle.room(self, beam: Beam, case: Case) -> Room {
+  claim never panics
+
   Room { spare: @spare(beam, case), zone_radius: @zone_radius }
 }
 

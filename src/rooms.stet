@@ -3,8 +3,8 @@ import ./clearance { ZoneRadius }
 import ./units { Metres }
 
 // What an obstacle leaves to spare in one case, and the whole radius of the zone above it. That's
-// 0 at a tower, and nowhere else.
-pub data Room { spare: Metres, zone_radius: ZoneRadius }
+// 0 at a tower, and nowhere else. The highest dish is 10,500 m above the lowest ground.
+pub data Room { spare: Metres where it <= 10_500, zone_radius: ZoneRadius }
 
 // A lack of room is measured in metres, and room to spare as a share of the zone's radius. So a
 // tower's own row comes last, unless it lacks room.
@@ -15,12 +15,12 @@ pub spec fn Room.is_tighter_than(self, other: Room) -> Bool {
 }
 
 // No radius is over 500,000 mm, so two shares that differ are at least one of these parts apart.
-const parts_per_share: i128 = 500_000 * 500_000
+const parts_per_share = 500_000 * 500_000
 
 // A key that's lower for a tighter room, and the same only for an exact tie.
-pub fn Room.rank(self) -> i128 {
+pub fn Room.rank(self) -> Int {
   if @spare < 0 { return @spare.units }
-  if @zone_radius == 0 { return i128.max_value() }
+  if @zone_radius == 0 { return Int.max_value() }
   parts_per_share * @spare.units / @zone_radius.units
 }
 

@@ -1,4 +1,4 @@
-fn rank_of(spare: Metres, zone_radius: ZoneRadius) -> i128 { Room { spare, zone_radius }.rank() }
+fn rank_of(spare: Metres, zone_radius: ZoneRadius) -> Int { Room { spare, zone_radius }.rank() }
 
 test "a lack of room goes by metres, even at a tower, and comes before any room to spare" {
   expect rank_of(-2, 20) < rank_of(-1.999, each(0, 1))
