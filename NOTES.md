@@ -27,4 +27,4 @@ None.
 - A row whose distance falls between two millimetres has to be clear wherever it might stand between them. For the rows' order, the gaps and the report, its distance is the nearest millimetre. If that's a tower's, the row is that tower's own and stands exactly there.
 - The link file may have 3 decimal places for metres, 2 for decibels and 6 for the rest.
 - Each loss is rounded up to 0.01 dB.
-- A number outside its range is bad input: paths are 1 m to 1,000 km, ground −500 to 9,000 m, trees and mounts 0 to 1,000 m, frequency 0.3 to 300 GHz, k 0.01 to 1,000,000 and the zone fraction 0 to 10. Powers and gains are within ±1,000, and losses and needed margins 0 to 1,000.
+- A number outside its range is bad input: paths are 1 m to 1,000 km, ground −500 to 9,000 m, trees and mounts 0 to 1,000 m, frequency 0.3 to 300 GHz, k 0.01 to 1,000,000 and the zone fraction 0 to 10. Powers and gains are within ±1,000, and losses and needed margins 0 to 1,000. `max_gap_m` is only out of range if it's negative, or too large to hold (about 9 × 10¹⁵ m).
