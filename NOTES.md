@@ -12,6 +12,9 @@ None.
 6. Rounding never makes a blocked beam look clear.
 7. A listed pair's limiting obstacle stands between the towers, and no row between them, in any case, has a smaller share of its zone to spare.
 8. An obstructed case always names a row that has too little room, and no row in that case lacks more.
+9. If I make a plan's cuts in my survey and run again, the link is approved, and the plan's pair is listed.
+10. A plan never cuts below a row's `keep_m`, or more than it must: leave out any cut, or stop it at a higher allowed height, and its pair fails.
+11. I'm told that cutting isn't enough only if no allowed cuts let any free pair pass.
 
 ## Other rules
 - A clearance, a margin or a gap that exactly equals its limit, once rounded, is accepted.
@@ -28,3 +31,6 @@ None.
 - The link file may have 3 decimal places for metres, 2 for decibels and 6 for the rest.
 - Each loss is rounded up to 0.01 dB.
 - A number outside its range is bad input: paths are 1 m to 1,000 km, ground −500 to 9,000 m, trees and mounts 0 to 1,000 m, frequency 0.3 to 300 GHz, k 0.01 to 1,000,000 and the zone fraction 0 to 10. Powers and gains are within ±1,000, and losses and needed margins 0 to 1,000. `max_gap_m` is only out of range if it's negative, or too large to hold (about 9 × 10¹⁵ m).
+- With `--cuts`, `keep_m` is read as `trees_m` is, with the same range and rounding, except that a blank cell or a missing column means 0. A bad cell is then bad input whatever the verdict would be. Without `--cuts`, the column is ignored.
+- The tenths of a metre that a row can be cut to are counted from the ground, so a `keep_m` of 13.911 allows 13.911, 14, 14.1 and so on.
+- A plan's count of cuts has no thousands separator, as in "2500 cuts".
