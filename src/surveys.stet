@@ -4,7 +4,14 @@ import ./figures { Figure, Lean }
 import ./units { Distance, Elevation, Height, Metres, PathLength, metres_text }
 
 // The distance is the nearest millimetre to the row's own, and the lean says which way that lies.
-pub data Point { distance: Distance, lean: Lean = 0, ground: Elevation, trees: Height, name: Text }
+pub data Point {
+  distance: Distance,
+  lean: Lean = 0,
+  ground: Elevation,
+  trees: Height,
+  keep: Height = 0,  // The trees may not be cut below this.
+  name: Text,
+}
 
 // The point stands somewhere between these two, which are at most a millimetre apart.
 pub fn Point.least_distance(self) -> Metres { @distance + Metres.units(min(@lean, 0)) }
@@ -49,6 +56,7 @@ pub data Row {
   distance_m: DistanceFigure,
   ground_m: GroundFigure,
   trees_m: TreesFigure,
+  keep_m: TreesFigure?,
   name: Text = "",
 }
 
@@ -59,7 +67,8 @@ pub type TreesFigure = Figure where it.is_within(0, 1000), "must be 0.0 to 1000.
 Row is csv.Csv
 
 fn Row.read(reader: csv.Reader) -> Row {
-  reader.decode<Row>(csv.RecordOptions { allow_missing: ["name"], trim_cells: true }) catch e {
+  options = csv.RecordOptions { allow_missing: ["keep_m", "name"], trim_cells: true }
+  reader.decode<Row>(options) catch e {
     if reader.get(e.column) is some(cell) and cell.is_blank() {
       fail csv.RecordError { ..e, message: "is empty, but must be a number" }
     }
@@ -84,16 +93,22 @@ fn Row.point(self, length: PathLength) -> Point {
     lean: if is_at_tower { 0 } else { @distance_m.lean },
     ground: if is_at_tower { @ground_m.down() } else { @ground_m.up() },
     trees: @trees_m.up(),
+    keep: @keep_m?.up() else 0,
     name: @name,
   }
 }
 
 // The length comes from the link file, so that a survey that was cut short can't pass for the whole
 // of a shorter path.
-pub fn Survey.read(source: Str, length: PathLength) -> Survey {
+pub fn Survey.read(source: Str, length: PathLength, reads_keep: Bool = false) -> Survey {
   claim if succeeds { result.length == length }
 
   var reader = csv.named_reader(source, ','), points = List<Point>()
+  if not reads_keep {
+    // A column with no name is ignored, whatever it holds.
+    reader.rename_columns(name => if name.trim() == "keep_m" { "" } else { name })
+  }
+
   spec var rows = List<Row>()
   while reader.next() {
     if reader.row.any(cell => may_hide_row(cell, reader.row.size)) {

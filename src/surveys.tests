@@ -72,6 +72,39 @@ test "a gap is large only if it's over the limit" {
   expect survey.gaps_over(119.999) == [Gap { from: 0, to: 120 }, Gap { from: 180, to: 300 }]
 }
 
+fn with_keep(cell: Str, heading: Str = "keep_m") -> Text {
+  "distance_m,{heading},ground_m,trees_m\n0,{cell},5,20\n300,,5,20"
+}
+
+test "the height to keep is rounded up, and is 0 if it's blank" {
+  (cell, keep): (Str, Height) = each(("", 0), ("  ", 0), (" 13.9101", 13.911), ("1e3", 1000))
+  survey = Survey.read(with_keep(cell, each("keep_m", " keep_m\t")), 300, reads_keep: true)
+  expect survey.points.map(point => point.keep) == [keep, 0]
+}
+
+test "a survey with no column for it keeps nothing" {
+  expect Survey.read(with_keep("7", "note"), 300, reads_keep: true).points[0].keep == 0
+}
+
+test "a bad height to keep is refused" {
+  cell = each("yes", "NaN", "-0.0001", "1000.0001")
+  expect Survey.read(with_keep(cell), 300, reads_keep: true) fails csv.RecordError {
+    column: "keep_m",
+    line: 2,
+    ..,
+  }
+}
+
+test "the height to keep is ignored unless it's asked for" {
+  source = with_keep(each("7", "yes", "-1"), each("keep_m", " keep_m\t"))
+  expect Survey.read(source, 300).points == read_rows("0,5,20\n300,5,20").points
+}
+
+test "a second column can't hide the height to keep" {
+  source = "distance_m,ground_m,trees_m,keep_m, keep_m\n0,5,20,,20\n300,5,20,20,"
+  expect Survey.read(source, 300, reads_keep: true) fails csv.RecordError { column: " keep_m", .. }
+}
+
 // What a person might write in a column of text, and whether it's a whole cell of CSV.
 table Remark | written: Str         | is_whole: Bool {
   blank      | ""                   | true
