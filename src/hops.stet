@@ -2,7 +2,7 @@
 // hop is made, so judging a pair of mounts needs only exact arithmetic.
 import ./clearance { Beam, Obstacle }
 import ./links { Case, Link }
-import ./losses { Diffraction, Span, diffraction_loss, tower_loss }
+import ./losses { Diffraction, Span, clearance_for_loss, diffraction_loss, tower_loss }
 import ./rooms { Room, ranks_are_exact }
 import ./surveys { Survey }
 import ./units { Decibels, Height, Metres }
@@ -240,6 +240,20 @@ pub fn Hop.fails_at(self, pair: Pair, obstacle: Obstacle) -> Bool {
     margin = @open_margin(pair, case) - diffraction_loss(obstacle, pair.beam, case.k_factor)
     obstacle.spare(pair.beam, case) < 0 or margin < case.min_margin_db
   })
+}
+
+// How far the obstacle's top has to come down for the pair not to fail at it. That's none if the
+// signal would be weak even with nothing in the way.
+pub fn Hop.excess_height(self, pair: Pair, obstacle: Obstacle) -> Metres? {
+  var excess: Metres = 0
+  for case in @link.cases {
+    budget = @open_margin(pair, case) - case.min_margin_db
+    if budget < 0 { return none }
+    needed = max(obstacle.clear_zone(case.zone_fraction), clearance_for_loss(obstacle, budget))
+    excess = max(excess, needed - obstacle.clearance(pair.beam, case.k_factor))
+  }
+
+  excess
 }
 
 // For each case, the tightest obstacle and the one that costs the most signal.

@@ -94,3 +94,23 @@ test "the tightest obstacle needn't be the tallest, and depends on the case" {
   expect hop.tightest(hop.pairs[0], samples.case(1.333, 1)).point.name == "near"
   expect hop.tightest(hop.pairs[0], samples.case(0.5, 1)).point.name == "far"
 }
+
+fn excess_of_tree(link: Link) -> Metres? {
+  hop = samples.hop(link)
+  hop.excess_height(hop.pairs[0], hop.obstacles[1])
+}
+
+test "a tree has to come down by the most room that it lacks in any case" {
+  expect excess_of_tree(samples.link([30], [30])) == 0
+  var link = samples.link([20], [20])
+  link.cases.insert(each(0, 1), samples.case(1.1, 1))
+  expect excess_of_tree(link) == 0.621
+}
+
+// Grazing the tree leaves a margin of 17.55 dB, and clearing half of its zone leaves 27.55 dB.
+test "a tree with room may have to come down for its diffraction" {
+  (min_margin_db, excess): (Decibels, Metres?) =
+    each((17.55, 0), (17.56, 0.005), (22.55, 2.165), (27.55, 4.329), (27.56, none))
+  cases: List<Case> = [Case { ..samples.case(1, 0), min_margin_db }]
+  expect excess_of_tree(Link { ..samples.link([11.963], [11.963]), cases }) == excess
+}

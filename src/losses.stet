@@ -74,3 +74,9 @@ pub fn diffraction_loss(obstacle: Obstacle, beam: Beam, k_factor: KFactor) -> Di
   if radius == 0 or shortfall <= 0 { return 0 }
   Decibels.units((grazing_loss.units * shortfall.units).ceil_div(radius.units))
 }
+
+// The least clearance at which the obstacle's diffraction costs no more than `budget`.
+pub fn clearance_for_loss(obstacle: Obstacle, budget: Decibels) -> Metres {
+  to_save = grazing_loss - budget
+  Metres.units((obstacle.zone_radius.units * to_save.units).ceil_div(2 * grazing_loss.units))
+}
