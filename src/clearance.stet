@@ -5,7 +5,7 @@ import ./links { Case, Gigahertz, KFactor, ZoneFraction }
 import ./rooms { Room }
 import ./roots { is_root_rounded_up, root_rounded_up }
 import ./surveys { Point }
-import ./units { Distance, Metres, PathLength, light_metres_per_second, wavelength }
+import ./units { Distance, Height, Metres, PathLength, light_metres_per_second, wavelength }
 
 const earth_radius_km = 6371
 
@@ -45,6 +45,10 @@ pub fn Obstacle.measure(point: Point, length: PathLength, frequency: Gigahertz) 
     frequency.units * length.units,
   ) else panic("the C library's sqrt is right")
   Obstacle { point, length, zone_radius }
+}
+
+pub fn Obstacle.with_trees(self, trees: Height) -> Obstacle {
+  Obstacle { ..self, point: Point { ..@point, trees } }
 }
 
 // Each is the furthest that the obstacle may be from that tower.

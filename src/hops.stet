@@ -74,6 +74,14 @@ fn measure_pairs(link: Link, survey: Survey) -> List<Pair> {
   pairs
 }
 
+// The hop once its trees have these heights, which changes nothing that was measured.
+pub fn Hop.with_trees(self, heights: [Height]) -> Hop {
+  require heights.size == @obstacles.size
+
+  obstacles = List.filled_by(heights.size, i => @obstacles[i].with_trees(heights[i]))
+  Hop { link: @link, survey: @survey.with_trees(heights), obstacles, pairs: @pairs }
+}
+
 // How far the received signal is above the radio's threshold.
 pub fn Hop.margin(self, pair: Pair, case: Case) -> Decibels {
   // Each gain and loss counts once.

@@ -114,3 +114,12 @@ test "a tree with room may have to come down for its diffraction" {
   cases: List<Case> = [Case { ..samples.case(1, 0), min_margin_db }]
   expect excess_of_tree(Link { ..samples.link([11.963], [11.963]), cases }) == excess
 }
+
+test "a hop with other trees is the same as one that's measured again" {
+  link = samples.link([10, 20], [15])
+  changed =
+    samples.hop(link, "0,1.0004,3,\n4999.9996,2,10,teak\n10000,3,4,").with_trees([0, 7.5, 4])
+  measured = samples.hop(link, "0,1.0004,0,\n4999.9996,2,7.5,teak\n10000,3,4,")
+  expect changed.survey.points == measured.survey.points
+  expect changed.obstacles == measured.obstacles and changed.pairs == measured.pairs
+}

@@ -131,6 +131,19 @@ pub fn Survey.read(source: Str, length: PathLength, reads_keep: Bool = false) ->
   Survey { length, points, rows: proof_only(rows) }
 }
 
+// The survey that has these figures for its rows' trees.
+pub fn Survey.with_trees(self, heights: [Height]) -> Survey {
+  require heights.size == @points.size
+
+  points = List.filled_by(heights.size, i => Point { ..@points[i], trees: heights[i] })
+  spec rows = range_list(0, heights.size).map(i => @rows[i].with_trees(heights[i]))
+  Survey { length: @length, points, rows: proof_only(rows) }
+}
+
+spec fn Row.with_trees(self, height: Height) -> Row {
+  Row { ..self, trees_m: Figure { nearest: height, lean: 0 } }
+}
+
 pub fn Survey.ground_at_a(self) -> Elevation { @points[0].ground }
 pub fn Survey.ground_at_b(self) -> Elevation { @points[@points.size - 1].ground }
 
