@@ -1,0 +1,73 @@
+import ./links { Link }
+import ./samples
+import ./surveys { Survey }
+
+// Each row has a distance, the ground, the trees and the height to keep. The towers stand on ground
+// that's 100 m up, and the rows that fill the gaps are too low to matter.
+fn wooded_hop(take link: Link, rows: Str) -> Hop {
+  low = List.filled_by(21, i => "{500 * i},{if i == 0 or i == 20 { 100 } else { -500 }},0,")
+  source = "distance_m,ground_m,trees_m,keep_m\n" + samples.overlay(low.join("\n"), rows)
+  survey = Survey.read(source, link.length_m, reads_keep: true)
+  Hop.measure(link, survey)
+}
+
+fn advice_on(link: Link, rows: Str) -> Advice {
+  hop = wooded_hop(link, rows)
+  advise(hop, verdicts.decide(hop))
+}
+
+fn plan_on(link: Link, rows: Str) -> Plan {
+  :plan(plan) = advice_on(link, rows) else panic("there's no plan")
+  plan
+}
+
+// Halfway, this link has room for a tree of 9.379 m.
+fn level_link() -> Link { samples.link([20], [20]) }
+
+test "an approved link and a survey with a large gap get no plan" {
+  expect advice_on(level_link(), "5000,100,9.379,") is :not_needed
+  expect advice_on(Link { ..level_link(), max_gap_m: 499 }, "5000,100,20,") is :fill_gaps_first
+}
+
+test "a row is cut to a whole tenth, or to its height to keep if that's higher" {
+  (keep, to): (Str, Height) = each(("", 9.3), ("9.25", 9.3), ("9.3001", 9.301), ("9.379", 9.379))
+  plan = plan_on(level_link(), "5000,100,12.0001,{keep}")
+  expect plan.cuts.map(cut => (cut.point.trees, cut.to)) == [(12.001, to)]
+  expect plan.total == 12.001 - to
+}
+
+test "a cut may leave no room to spare, and may go down to the ground" {
+  (ground, to): (Str, Height) = each(("100.079", 9.3), ("100.08", 9.2), ("109.379", 0))
+  expect plan_on(level_link(), "5000,{ground},12,").cuts.map(cut => cut.to) == [to]
+}
+
+test "a row with room isn't trimmed to a tenth, and a tower's own row is like any other" {
+  plan = plan_on(level_link(), "0,100,20.001,\n5000,100,9.379,\n10000,100,25,")
+  expect plan.cuts.map(cut => (cut.point.distance, cut.to)) == [(0, 20), (10_000, 20)]
+  expect plan.total == 5.001
+}
+
+test "neither the ground nor what must be kept is lowered, and no tree is raised" {
+  (row, left): (Str, Height) =
+    each(("109.38,12,", 0), ("100,12,9.3791", 9.38), ("100,12,12", 12), ("100,12,30", 12))
+  expect advice_on(level_link(), "5000,{row}") is :not_enough(cleared, _)
+    and cleared.obstacles[10].point.trees == left
+}
+
+test "the pair with the fewest metres cut is chosen, though it has more cuts" {
+  var link = samples.link([20, 30], [20, 30])
+  link.tower_a.feeder_db_per_m = 0.1
+  link.tower_b.feeder_db_per_m = 0.1
+  link.cases[0].min_margin_db = 22  // Both dishes can't be at 30 m.
+  plan = plan_on(link, "0,100,21,\n500,100,17,\n10000,100,29,")
+  expect (plan.pair.a, plan.pair.b) == (20, 30) and plan.cuts.size == 2
+}
+
+test "a tie goes to the lowest on tower A, and then on tower B" {
+  var link = samples.link(each([10, 30], [30, 10]), each([10, 30, 30.01], [30.01, 30, 10]))
+  link.tower_a.feeder_db_per_m = 0.1
+  link.tower_b.feeder_db_per_m = 0.1
+  link.cases[0].min_margin_db = 22
+  plan = plan_on(link, "5000,100,12,")
+  expect (plan.pair.a, plan.pair.b) == (10, 30) and plan.total == 2.7
+}
