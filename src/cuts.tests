@@ -1,6 +1,7 @@
-import ./links { Link }
+import ./links { Case, Link }
 import ./samples
 import ./surveys { Survey }
+import ./units { Decibels, Factor }
 
 // Each row has a distance, the ground, the trees and the height to keep. The towers stand on ground
 // that's 100 m up, and the rows that fill the gaps are too low to matter.
@@ -70,4 +71,99 @@ test "a tie goes to the lowest on tower A, and then on tower B" {
   link.cases[0].min_margin_db = 22
   plan = plan_on(link, "5000,100,12,")
   expect (plan.pair.a, plan.pair.b) == (10, 30) and plan.total == 2.7
+}
+
+// The rest compares the advice with a slow model, which tries every allowed height in turn and only
+// asks whether the pair passes.
+type Dial = Int where 0 <= it <= 9
+data Stand { ground: Dial, trees: Dial, keep: Dial }
+data Weather { k: Dial, zone: Dial, margin: Dial }
+data Wood { stands: [Stand; 5], a: [Dial; 3], b: [Dial; 3], feeder: Dial, weathers: [Weather; 2] }
+
+fn Wood.link(self) -> Link {
+  var link = samples.link(@a.map(n => Metres(8 + n)), @b.map(n => Metres(8 + n)))
+  link.tower_a.feeder_db_per_m = Factor.units(100_000 * @feeder)
+  link.cases = @weathers.map(weather => {
+    case =
+      samples.case(Factor.units(300_000 * (2 + weather.k)), Factor.units(90_000 * weather.zone))
+    Case { ..case, min_margin_db: Decibels(13 + weather.margin) }
+  })
+
+  link
+}
+
+// Reads the survey afresh, with the cuts written into it.
+fn Wood.hop(self, cuts: [Cut] = []) -> Hop {
+  var rows = ""
+  for i, stand in @stands {
+    distance = Metres(2500 * i)
+    cut = cuts.first_where(cut => cut.point.distance == distance)
+    trees = cut?.to else Metres.units(2025 * stand.trees)
+    rows.add("{distance},{100 + stand.ground / 2},{trees},{Metres.units(675 * stand.keep)}\n")
+  }
+
+  wooded_hop(@link(), rows)
+}
+
+// From the highest, which is to leave the row alone.
+fn allowed_heights(point: Point) -> List<Height> {
+  var heights: List<Height> = [point.trees]
+  for tenths in reverse 0..200 {
+    height = Metres.units(100 * tenths)
+    if point.keep < height < point.trees { heights.push(height) }
+  }
+
+  if point.keep < point.trees { heights.push(point.keep) }
+  heights
+}
+
+fn model_lowest(hop: Hop) -> List<Height> {
+  hop.survey.points.map(point => allowed_heights(point).min() else panic("a row can be left alone"))
+}
+
+fn model_cuts(hop: Hop, pair: Pair) -> List<Cut>? {
+  var heights = model_lowest(hop), cuts = List<Cut>()
+  if not hop.with_trees(heights).passes(pair) { return none }
+  for i, point in hop.survey.points {
+    for height in allowed_heights(point) {
+      heights[i] = height
+      if hop.with_trees(heights).passes(pair) { break }
+    }
+
+    if heights[i] != point.trees { cuts.push(Cut { point, to: heights[i] }) }
+  }
+
+  cuts
+}
+
+data Choice { pair: Pair, cuts: List<Cut>, millimetres: Int }
+
+fn model_choice(hop: Hop) -> Choice? {
+  var choices = List<Choice>()
+  for pair in hop.pairs {
+    cuts = model_cuts(hop, pair) else continue
+    millimetres = cuts.sum(cut => (cut.point.trees - cut.to).units)
+    choices.push(Choice { pair, cuts, millimetres })
+  }
+
+  choices.min_by(choice => (choice.millimetres, choice.pair.a, choice.pair.b))
+}
+
+test "the advice agrees with the model, and a plan that's carried out is approved" (wood: Wood) {
+  hop = wood.hop()
+  model = model_choice(hop)
+  match advise(hop, verdicts.decide(hop)) {
+    :not_needed => expect model?.millimetres == 0
+    :fill_gaps_first => panic("the survey has no large gap")
+    :not_enough(cleared, _) => {
+      expect model is none
+      expect cleared.obstacles.map(obstacle => obstacle.point.trees) == model_lowest(hop)
+    }
+    :plan(plan) => {
+      expect model == Choice { pair: plan.pair, cuts: plan.cuts, millimetres: plan.total.units }
+      again = wood.hop(plan.cuts)
+      expect verdicts.decide(again) is :approved(lowest) and lowest.has(plan.pair)
+      expect plan.after.obstacles == again.obstacles
+    }
+  }
 }
