@@ -212,6 +212,22 @@ fn Hop.least_room(self, pair: Pair, case: Case) -> Room {
   @tightest(pair, case).room(pair.beam, case)
 }
 
+// An obstacle that has too little room, and the case in which it lacks most.
+pub data Shortfall { obstacle: Obstacle, case: Case, lack: Metres }
+
+// Of cases that tie, the first is named.
+pub fn Hop.shortfalls(self, pair: Pair) -> List<Shortfall> {
+  var found = List<Shortfall>()
+  for obstacle in @obstacles {
+    case =
+      @link.cases.min_by(case => obstacle.spare(pair.beam, case)) else panic("a link has cases")
+    spare = obstacle.spare(pair.beam, case)
+    if spare < 0 { found.push(Shortfall { obstacle, case, lack: -spare }) }
+  }
+
+  found
+}
+
 pub fn Hop.is_in_sight(self, pair: Pair, case: Case) -> Bool {
   // A beam that's clear is never shown as blocked, in place of its margin.
   claim if @is_clear(pair, case) { result }

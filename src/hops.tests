@@ -123,3 +123,16 @@ test "a hop with other trees is the same as one that's measured again" {
   expect changed.survey.points == measured.survey.points
   expect changed.obstacles == measured.obstacles and changed.pairs == measured.pairs
 }
+
+test "each row that lacks room is given with the earliest case in which it lacks most" {
+  var link = samples.link([25], [25])
+  link.cases = [
+    Case { ..samples.case(1000, 1), name: "wide" },
+    Case { ..samples.case(0.15, 0), name: "bent" },
+    Case { ..samples.case(0.15, 0), name: "bent again" },
+  ]
+  hop = samples.hop(link, "0,0,25,\n500,0,23,\n3000,0,1,\n5000,0,20,\n10000,0,25.001,")
+  expect hop.shortfalls(hop.pairs[0])
+      .map(row => (row.obstacle.point.distance, row.lack, row.case.name))
+    == [(500, 1.775, "wide"), (5000, 8.081, "bent"), (10_000, 0.001, "wide")]
+}
