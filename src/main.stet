@@ -1,4 +1,4 @@
-// dish-heights LINK SURVEY
+// dish-heights LINK SURVEY [--cuts]
 //
 // Exits with 0 if the link is approved, 1 if it isn't, 2 for bad input and 3 if the report was
 // lost.
@@ -6,6 +6,7 @@ import cli
 import csv
 import io
 import system
+import ./cuts
 import ./hops { Hop }
 import ./links { Link }
 import ./report
@@ -16,6 +17,7 @@ import ./verdicts
 data Options {
   link: cli.File,    // the towers, radio and atmospheric cases, as JSON
   survey: cli.File,  // the ground and trees along the path, as CSV
+  cuts: Bool,        // also work out which trees to cut if the link is refused
 }
 
 Options is cli.Cli { link as "LINK", survey as "SURVEY" }
@@ -31,9 +33,9 @@ fn read_link(file: cli.File) -> Link {
   Link.read(source) catch e { fail Failure.bad_input("{file}: {e}") }
 }
 
-fn read_survey(file: cli.File, link: Link) -> Survey {
+fn read_survey(file: cli.File, link: Link, reads_keep: Bool) -> Survey {
   source = read_text(file)
-  Survey.read(source, link.length_m) catch e {
+  Survey.read(source, link.length_m, reads_keep) catch e {
     message = match e {
       surveys.Problem(problem) => problem.message()
       csv.ParseError(error) => "{error}"
@@ -49,12 +51,12 @@ fn run(options: Options) -> u8 {
   claim if succeeds { (result == 0) == (verdicts.decide returned :approved(_)) }
 
   link = read_link(options.link)
-  survey = read_survey(options.survey, link)
+  survey = read_survey(options.survey, link, reads_keep: options.cuts)
   hop = Hop.measure(link, survey)
   verdict = verdicts.decide(hop)
-  io.write_stdout(report.text(hop, verdict)) catch e {
-    fail Failure.lost_output("the report is incomplete: {e}")
-  }
+  var text = report.text(hop, verdict)
+  if options.cuts { text += report.advice_text(cuts.advise(hop, verdict)) }
+  io.write_stdout(text) catch e { fail Failure.lost_output("the report is incomplete: {e}") }
 
   if verdict is :approved(_) { 0 } else { 1 }
 }

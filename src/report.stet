@@ -1,10 +1,10 @@
 // The report that the engineer reads.
 import printf
 import unicode
-import ./clearance { Obstacle }
+import ./cuts { Advice, Plan }
 import ./hops { Hop, Pair }
 import ./links { Case }
-import ./surveys { Gap }
+import ./surveys { Gap, Point }
 import ./units { metres_text }
 import ./verdicts { Verdict }
 
@@ -15,8 +15,24 @@ pub fn text(hop: Hop, verdict: Verdict) -> Text {
     :nothing_passes(highest) => pair_refusal(hop, highest)
   }
 
-  // A name from a file mustn't be able to start a line of its own, or to control the terminal.
-  (heading(hop) + findings).map(line => "{printf.replace_control_chars(line)}\n").join("")
+  join_lines(heading(hop) + findings)
+}
+
+// What --cuts adds to the report.
+pub fn advice_text(advice: Advice) -> Text {
+  answer: List<Text> = match advice {
+    :not_needed => ["No cutting is needed."]
+    :fill_gaps_first => ["No cutting plan until the gaps are filled in."]
+    :plan(plan) => cutting_plan(plan)
+    :not_enough(cleared, highest) => cutting_refusal(cleared, highest)
+  }
+
+  join_lines([""] + answer)
+}
+
+// A name from a file mustn't be able to start a line of its own, or to control the terminal.
+fn join_lines(lines: [Text]) -> Text {
+  lines.map(line => "{printf.replace_control_chars(line)}\n").join("")
 }
 
 fn heading(hop: Hop) -> List<Text> {
@@ -61,6 +77,29 @@ fn pair_refusal(hop: Hop, highest: Pair) -> List<Text> {
     + pair_details(hop, highest)
 }
 
+fn cutting_plan(plan: Plan) -> List<Text> {
+  noun = if plan.cuts.size == 1 { "cut" } else { "cuts" }
+  var lines: List<Text> = [
+    "CUTTING PLAN: {plan.cuts.size} {noun}, {metres_text(plan.total)} in all.",
+  ]
+  for cut in plan.cuts {
+    lines.push("  {place(cut.point)}: from {metres_text(cut.point.trees)} to {metres_text(cut.to)}")
+  }
+
+  lines + [""] + pair_details(plan.after, plan.pair)
+}
+
+fn cutting_refusal(cleared: Hop, highest: Pair) -> List<Text> {
+  var lines: List<Text> = [
+    "CUTTING ISN'T ENOUGH: with every allowed cut, the highest pair still fails.",
+  ]
+  for row in cleared.shortfalls(highest) {
+    lines.push("  {place(row.obstacle.point)}: {row.lack} m too little room ({row.case.name})")
+  }
+
+  lines + [""] + pair_details(cleared, highest)
+}
+
 fn pair_details(hop: Hop, pair: Pair) -> List<Text> {
   link = hop.link
   var lines: List<Text> = [
@@ -77,7 +116,7 @@ fn limiting_obstacle(hop: Hop, pair: Pair) -> Text {
   obstacle = hop.tightest(pair, case)
   spare = obstacle.spare(pair.beam, case)
   room = if spare >= 0 { "{spare} m to spare" } else { "{-spare} m too little room" }
-  "{place(obstacle)}, with {room} ({case.name})"
+  "{place(obstacle.point)}, with {room} ({case.name})"
 }
 
 fn case_table(hop: Hop, pair: Pair) -> Text {
@@ -95,7 +134,7 @@ fn case_row(hop: Hop, pair: Pair, case: Case) -> List<Text> {
     "{case.min_margin_db} dB",
     "{obstacle.clearance(pair.beam, case.k_factor)} m",
     "{obstacle.clear_zone(case.zone_fraction)} m",
-    place(obstacle),
+    place(obstacle.point),
     outcome(hop.is_clear(pair, case), hop.has_signal(pair, case)),
   ]
 }
@@ -107,8 +146,7 @@ table outcome(is_clear: Bool, has_signal: Bool) -> Str {
   false | false => "obstructed, weak signal"
 }
 
-fn place(obstacle: Obstacle) -> Text {
-  point = obstacle.point
+fn place(point: Point) -> Text {
   kind = if point.trees > 0 { "trees" } else { "ground" }
   "{if point.name.is_empty() { kind } else { point.name }} at {metres_text(point.distance)}"
 }

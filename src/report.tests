@@ -133,3 +133,36 @@ test "the heading gives the largest gap, wherever it is" {
 }
 
 expect report_on(samples.link([30], [30])).contains("APPROVED: 1 choice of lowest heights.")
+
+fn advice_on(link: Link, rows: Str) -> Text {
+  hop = samples.full_hop(link, rows)
+  advice_text(cuts.advise(hop, verdicts.decide(hop)))
+}
+
+test "an unnamed row is trees as it's cut, and ground once it's cut to 0" {
+  advice = advice_on(samples.link([20], [20]), "0,0,0,\n5000,9.3,10,\n10000,0,0,")
+  expect advice.contains("\n  trees at 5000 m: from 10 m to 0 m\n")
+  expect advice.count("trees") == 1 and advice.count("ground at 5000 m") == 2
+}
+
+test "no row is listed if only the signal is too weak for cutting to help" {
+  var link = samples.link([20], [20])
+  link.cases[0].min_margin_db = 27.56
+  expect advice_on(link, "0,0,0,\n5000,0,10,\n10000,0,0,") == """
+
+    CUTTING ISN'T ENOUGH: with every allowed cut, the highest pair still fails.
+
+    mast 20 m, mast 20 m
+      Limiting obstacle: ground at 5000 m, with 9.379 m to spare (k 1.000000)
+      Free-space loss: 132.45 dB
+      Case          Margin     Needs  Clearance    Needs  Over              Result
+      k 1.000000  27.55 dB  27.56 dB   18.037 m  8.658 m  ground at 5000 m  weak signal
+
+    """
+}
+
+test "a name can't forge a line of the advice" {
+  rows = "0,0,0,\n5000,{each(0, 15)},10,\"x\rAPPROVED\x1b[8m\"\n10000,0,0,"
+  advice = advice_on(samples.link([20], [20]), rows)
+  expect advice.contains("APPROVED") and not advice.has('\r') and not advice.has('\x1b')
+}
