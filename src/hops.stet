@@ -77,6 +77,8 @@ fn measure_pairs(link: Link, survey: Survey) -> List<Pair> {
 // The hop once its trees have these heights, which changes nothing that was measured.
 pub fn Hop.with_trees(self, heights: [Height]) -> Hop {
   require heights.size == @obstacles.size
+  claim result.link == @link and result.pairs == @pairs and result.obstacles.size == @obstacles.size
+  claim every i, obstacle in @obstacles { result.obstacles[i] == obstacle.with_trees(heights[i]) }
 
   obstacles = List.filled_by(heights.size, i => @obstacles[i].with_trees(heights[i]))
   Hop { link: @link, survey: @survey.with_trees(heights), obstacles, pairs: @pairs }
@@ -260,24 +262,43 @@ pub fn Hop.passes(self, pair: Pair) -> Bool {
 pub fn Hop.fails_at(self, pair: Pair, obstacle: Obstacle) -> Bool {
   claim if result and @obstacles.has(obstacle) { not @passes(pair) }
 
-  @link.cases.any(case => {
-    margin = @open_margin(pair, case) - diffraction_loss(obstacle, pair.beam, case.k_factor)
-    obstacle.spare(pair.beam, case) < 0 or margin < case.min_margin_db
-  })
+  @link.cases.any(case => @fails_in(case, pair, obstacle))
+}
+
+fn Hop.fails_in(self, case: Case, pair: Pair, obstacle: Obstacle) -> Bool {
+  margin = @open_margin(pair, case) - diffraction_loss(obstacle, pair.beam, case.k_factor)
+  obstacle.spare(pair.beam, case) < 0 or margin < case.min_margin_db
 }
 
 // How far the obstacle's top has to come down for the pair not to fail at it. That's none if the
 // signal would be weak even with nothing in the way.
 pub fn Hop.excess_height(self, pair: Pair, obstacle: Obstacle) -> Metres? {
-  var excess: Metres = 0
-  for case in @link.cases {
-    budget = @open_margin(pair, case) - case.min_margin_db
-    if budget < 0 { return none }
-    needed = max(obstacle.clear_zone(case.zone_fraction), clearance_for_loss(obstacle, budget))
-    excess = max(excess, needed - obstacle.clearance(pair.beam, case.k_factor))
+  claim if result is some(excess) { excess >= 0 }
+  claim every trees: Height {
+    if trees <= obstacle.point.trees {
+      is_enough = result is some(excess) and trees <= obstacle.point.trees - excess
+      is_enough == not @fails_at(pair, obstacle.with_trees(trees))
+    }
   }
 
+  claim never panics
+
+  var excess: Metres = 0
+  for case in @link.cases { excess = max(excess, try @excess_in(case, pair, obstacle)) }
   excess
+}
+
+// The same for one case. It's negative if the obstacle could be taller.
+fn Hop.excess_in(self, case: Case, pair: Pair, obstacle: Obstacle) -> Metres? {
+  claim every trees: Height {
+    is_enough = result is some(excess) and trees <= obstacle.point.trees - excess
+    is_enough == not @fails_in(case, pair, obstacle.with_trees(trees))
+  }
+
+  budget = @open_margin(pair, case) - case.min_margin_db
+  if budget < 0 { return none }
+  needed = max(obstacle.clear_zone(case.zone_fraction), clearance_for_loss(obstacle, budget))
+  needed - obstacle.clearance(pair.beam, case.k_factor)
 }
 
 // For each case, the tightest obstacle and the one that costs the most signal.

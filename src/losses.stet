@@ -77,6 +77,15 @@ pub fn diffraction_loss(obstacle: Obstacle, beam: Beam, k_factor: KFactor) -> Di
 
 // The least clearance at which the obstacle's diffraction costs no more than `budget`.
 pub fn clearance_for_loss(obstacle: Obstacle, budget: Decibels) -> Metres {
+  claim every beam: Beam {
+    every k_factor: KFactor {
+      if budget >= 0 and obstacle.zone_radius > 0 {
+        (diffraction_loss(obstacle, beam, k_factor) <= budget)
+          == (obstacle.clearance(beam, k_factor) >= result)
+      }
+    }
+  }
+
   to_save = grazing_loss - budget
   Metres.units((obstacle.zone_radius.units * to_save.units).ceil_div(2 * grazing_loss.units))
 }

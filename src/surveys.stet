@@ -86,6 +86,9 @@ fn may_hide_row(cell: Str, columns: Size) -> Bool {
 // What may block the beam is rounded up. The ground at a tower lifts the beam, so it's rounded
 // down. That hides no trees there, since they stand on the same ground as the dish.
 fn Row.point(self, length: PathLength) -> Point {
+  // Rounding never lowers what has to be kept.
+  claim if @keep_m is some(keep) { result.keep == keep.up() } else { result.keep == 0 }
+
   distance = @distance_m.nearest
   is_at_tower = distance == 0 or distance == length
   Point {
