@@ -270,6 +270,10 @@ fn Hop.fails_in(self, case: Case, pair: Pair, obstacle: Obstacle) -> Bool {
   obstacle.spare(pair.beam, case) < 0 or margin < case.min_margin_db
 }
 
+pub proof fn rows_fail_alone(hop: Hop, pair: Pair) {
+  claim hop.passes(pair) == every obstacle in hop.obstacles { not hop.fails_at(pair, obstacle) }
+}
+
 // How far the obstacle's top has to come down for the pair not to fail at it. That's none if the
 // signal would be weak even with nothing in the way.
 pub fn Hop.excess_height(self, pair: Pair, obstacle: Obstacle) -> Metres? {
