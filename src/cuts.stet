@@ -4,7 +4,7 @@ import ./clearance { Obstacle }
 import ./hops { Hop, Pair, rows_fail_alone }
 import ./surveys { Point }
 import ./units { Height, Metres }
-import ./verdicts { Verdict }
+import ./verdicts { Verdict, decide }
 
 pub type Advice =
   | not_needed
@@ -123,6 +123,49 @@ pub fn advise(hop: Hop, verdict: Verdict) -> Advice {
 }
 
 fn lowest_height(point: Point) -> Height { min(point.trees, point.keep) }
+
+// Once a plan's cuts are made, the link is approved and the plan's pair is listed.
+pub proof fn plan_is_approved(hop: Hop, plan: Plan, again: Verdict) {
+  require advise(hop, decide(hop)) is :plan(given) and identical(given, plan)
+  require identical(decide(plan.after), again)
+
+  claim again is :approved(lowest)
+    and any listed in lowest { listed.a == plan.pair.a and listed.b == plan.pair.b }
+
+  cuts_open_no_gap(hop, plan.after)
+  no_lower_pair_passes(hop, plan.after, plan.pair)
+  first_passing_is_listed(plan.after, plan.pair, again)
+}
+
+proof fn cuts_open_no_gap(hop: Hop, after: Hop) {
+  require is_cut_from(after, hop), not hop.survey.has_gap_over(hop.link.gap_limit())
+  claim not after.survey.has_gap_over(after.link.gap_limit())
+
+  prove every row, point in hop.survey.points {
+    after.survey.points[row].distance == point.distance
+  }
+}
+
+// A lower pair that passed after the same cuts would have won the tie.
+proof fn no_lower_pair_passes(hop: Hop, after: Hop, pair: Pair) {
+  require is_best_remedy(hop, after, pair)
+  claim every rival in after.pairs {
+    if after.passes(rival) { (pair.a, pair.b) <= (rival.a, rival.b) }
+  } by {
+    prove is_remedy(hop, after, rival)
+  }
+}
+
+proof fn first_passing_is_listed(hop: Hop, pair: Pair, verdict: Verdict) {
+  require identical(decide(hop), verdict), not hop.survey.has_gap_over(hop.link.gap_limit())
+  require hop.pairs.has(pair), hop.passes(pair)
+  require every rival in hop.pairs {
+    if hop.passes(rival) { (pair.a, pair.b) <= (rival.a, rival.b) }
+  }
+
+  claim verdict is :approved(lowest)
+    and any listed in lowest { listed.a == pair.a and listed.b == pair.b }
+}
 
 // The height that a pair leaves each row at, and how much that cuts in all.
 data Draft { pair: Pair, heights: List<Height>, total: Metres }
