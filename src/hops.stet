@@ -219,6 +219,15 @@ pub data Shortfall { obstacle: Obstacle, case: Case, lack: Metres }
 
 // Of cases that tie, the first is named.
 pub fn Hop.shortfalls(self, pair: Pair) -> List<Shortfall> {
+  // These are just the rows that lack room, in order.
+  claim result.map(row => row.obstacle)
+    == @obstacles.filter(obstacle => @link.cases.any(case => obstacle.spare(pair.beam, case) < 0))
+  claim every row in result {
+    @link.cases.has(row.case)
+      and row.lack == -row.obstacle.spare(pair.beam, row.case)
+      and every case in @link.cases { -row.obstacle.spare(pair.beam, case) <= row.lack }
+  }
+
   var found = List<Shortfall>()
   for obstacle in @obstacles {
     case =
