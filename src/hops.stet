@@ -186,10 +186,10 @@ pub fn Hop.tightest_case(self, pair: Pair) -> Case {
 
   claim if @passes(pair) and @obstacles.size > 2 {
     @has_least_share(pair, @tightest(pair, result), result)
+  } by {
+    tightest_has_least_share(self, pair, @tightest(pair, result), result)
   }
 
-  // A row between the towers is tighter than a tower's own row that has enough room.
-  prove if @obstacles.size > 2 { @obstacles[1].is_between_towers() }
   proof ranks_are_exact()
   @link.cases.min_by(case => @least_room(pair, case).rank()) else panic("a link has cases")
 }
@@ -205,6 +205,22 @@ pub spec fn Hop.has_least_share(self, pair: Pair, obstacle: Obstacle, its_case: 
       }
     }
   }
+}
+
+proof fn tightest_has_least_share(hop: Hop, pair: Pair, tightest: Obstacle, its_case: Case) {
+  require hop.passes(pair), hop.obstacles.size > 2
+  require hop.obstacles.has(tightest), hop.link.cases.has(its_case)
+  require every case in hop.link.cases {
+    every other in hop.obstacles {
+      not other.room(pair.beam, case).is_tighter_than(tightest.room(pair.beam, its_case))
+    }
+  }
+
+  claim hop.has_least_share(pair, tightest, its_case)
+
+  // A row between the towers is tighter than a tower's own row that has enough room.
+  prove hop.obstacles[1].is_between_towers()
+  prove tightest.is_between_towers()
 }
 
 fn Hop.least_room(self, pair: Pair, case: Case) -> Room {
