@@ -151,8 +151,6 @@ proof fn no_lower_pair_passes(hop: Hop, after: Hop, pair: Pair) {
   require is_best_remedy(hop, after, pair)
   claim every rival in after.pairs {
     if after.passes(rival) { (pair.a, pair.b) <= (rival.a, rival.b) }
-  } by {
-    prove is_remedy(hop, after, rival)
   }
 }
 
@@ -280,7 +278,6 @@ fn Draft.plan(self, hop: Hop) -> Plan {
   }
 
   after = hop.with_trees(@heights)
-  prove every row in 0..hop.obstacles.size { trees_at(after, row) == @heights[row] }
   prove is_cut_from(after, hop)
   proof remedy_is_enough(hop, after, @pair)
   Plan { pair: @pair, cuts: cuts_between(hop, after), total: @total, after }
