@@ -1,5 +1,7 @@
 // Which trees to cut when a link is refused. A pair passes if it fails at no one row, so each row's
 // cut can be worked out by itself.
+part proofs/cuts
+
 import ./clearance { Obstacle }
 import ./hops { Hop, Pair, rows_fail_alone }
 import ./surveys { Point }
@@ -137,34 +139,6 @@ pub proof fn plan_is_approved(hop: Hop, plan: Plan, again: Verdict) {
   first_passing_is_listed(plan.after, plan.pair, again)
 }
 
-proof fn cuts_open_no_gap(hop: Hop, after: Hop) {
-  require is_cut_from(after, hop), not hop.survey.has_gap_over(hop.link.gap_limit())
-  claim not after.survey.has_gap_over(after.link.gap_limit())
-
-  prove every row, point in hop.survey.points {
-    after.survey.points[row].distance == point.distance
-  }
-}
-
-// A lower pair that passed after the same cuts would have won the tie.
-proof fn no_lower_pair_passes(hop: Hop, after: Hop, pair: Pair) {
-  require is_best_remedy(hop, after, pair)
-  claim every rival in after.pairs {
-    if after.passes(rival) { (pair.a, pair.b) <= (rival.a, rival.b) }
-  }
-}
-
-proof fn first_passing_is_listed(hop: Hop, pair: Pair, verdict: Verdict) {
-  require identical(decide(hop), verdict), not hop.survey.has_gap_over(hop.link.gap_limit())
-  require hop.pairs.has(pair), hop.passes(pair)
-  require every rival in hop.pairs {
-    if hop.passes(rival) { (pair.a, pair.b) <= (rival.a, rival.b) }
-  }
-
-  claim verdict is :approved(lowest)
-    and any listed in lowest { listed.a == pair.a and listed.b == pair.b }
-}
-
 // The height that a pair leaves each row at, and how much that cuts in all.
 data Draft { pair: Pair, heights: List<Height>, total: Metres }
 
@@ -179,21 +153,12 @@ spec fn is_highest(hop: Hop, pair: Pair, obstacle: Obstacle, height: Height) -> 
   }
 }
 
+// Whether each row is at the highest allowed height that's enough, and the total adds up the cuts.
 spec fn Draft.fits(self, hop: Hop) -> Bool {
   @heights.size == hop.obstacles.size
     and @total.units
       == range_list(0, @heights.size).sum(row => trees_at(hop, row).units - @heights[row].units)
     and every row, obstacle in hop.obstacles { is_highest(hop, @pair, obstacle, @heights[row]) }
-}
-
-proof fn remedy_is_enough(hop: Hop, after: Hop, pair: Pair) {
-  claim if is_cut_from(after, hop) {
-    after.passes(pair) == every row, obstacle in hop.obstacles {
-      is_enough(hop, pair, obstacle, trees_at(after, row))
-    }
-  }
-
-  rows_fail_alone(after, pair)
 }
 
 // Every pair is tried, since a higher dish can need more cutting to make up for its longer feeder.

@@ -295,6 +295,7 @@ fn Hop.fails_in(self, case: Case, pair: Pair, obstacle: Obstacle) -> Bool {
   obstacle.spare(pair.beam, case) < 0 or margin < case.min_margin_db
 }
 
+// Losses by diffraction don't add up, so a pair that fails always fails at some one obstacle.
 pub proof fn rows_fail_alone(hop: Hop, pair: Pair) {
   claim hop.passes(pair) == every obstacle in hop.obstacles { not hop.fails_at(pair, obstacle) }
 }
