@@ -30,6 +30,22 @@ One rule picks a case's obstacle, from that case's rows, and the pair's *limitin
 
 The exit code is 0 if the link is approved, 1 if it isn't, 2 for bad input and 3 if the report couldn't be written. A refusal lists the survey's large gaps, or else shows how the highest pair fails.
 
+## Which trees to cut
+With `--cuts`, the report is followed by a blank line and one of four answers. The exit code stays the same, since a plan isn't an approval.
+- `No cutting is needed.` The link is approved.
+- `No cutting plan until the gaps are filled in.` The survey has a large gap.
+- `CUTTING PLAN`, if allowed cuts would let some pair of free mounts pass every case. It's for the pair with the fewest metres cut in all, which needn't be the highest. A tie goes to the lowest on tower A, and then on tower B. The cuts are followed by that pair's block for the cut survey.
+
+      CUTTING PLAN: 2 cuts, 12.75 m in all.
+        trees at 2500 m: from 24 m to 19.8 m
+        teak plantation at 3000 m: from 22.45 m to 13.9 m
+
+- `CUTTING ISN'T ENOUGH`, otherwise. It shows the highest pair with every row cut as low as it may be, and lists each row that still lacks room, with the case in which it lacks most. There are none if only the signal is weak.
+
+A row can be cut to its `keep_m`, or to any whole tenth of a metre above that. The ground is never lowered. A plan leaves each row as high as it can, for both room and signal, since a tree with room can still cost too much by diffraction.
+
+**A plan covers the surveyed rows alone, not the trees between or beside them.**
+
 ## What you supply
 **The link** is JSON, like [example/link.json](example/link.json). Every field but `max_gap_m` is required.
 
@@ -50,6 +66,8 @@ The exit code is 0 if the link is approved, 1 if it isn't, 2 for bad input and 3
 | | `min_margin_db` | Margin needed after all losses |
 
 **The survey** is CSV, like [example/survey.csv](example/survey.csv), with the columns `distance_m` (from tower A), `ground_m` (above sea level), `trees_m` (above the ground) and, if you like, `name`. Rows go in order from 0 to `length_m`, and the first and last give the ground at the towers. Clearance is checked at the rows alone, so give every crest and tall tree a row. The zone widens fastest near a dish, so rows need to be closer there when trees or ground come near the dish's height. Count buildings and expected growth in `trees_m`.
+
+For `--cuts`, the survey may also have `keep_m`: the height that must stay, for a building or trees that you have no leave to fell. A row whose `keep_m` is at or above its trees can't be cut. A blank cell or a missing column means 0, so a building with no `keep_m`, or one under a misspelled heading, may be cut like a tree. Without `--cuts` the column is ignored.
 
 A survey needn't end with a line break, so a file that's cut off inside its last row may be read as it stands.
 
@@ -83,10 +101,20 @@ The diffraction loss is ITU-R P.530's rough estimate for average terrain. Reflec
 - If no pair passes, the refusal shows the highest free mount on each tower.
 - Once a link has been judged, the exit code is 0 just when it was approved and the report was written.
 
+**Proved of `--cuts`,** on heights that have been rounded up to the millimetre:
+- A plan makes only allowed cuts, so none goes below a row's `keep_m`. It lists just the rows that it lowers, in order, and its total is their sum.
+- With the plan's heights in place of the trees, the link is approved and the plan's pair is listed.
+- Leave out any cut, or stop it at a higher allowed height, and that pair fails.
+- No allowed cuts let any free pair pass with fewer metres cut, or with as few and a pair that wins the tie.
+- Cutting is said not to be enough only if no allowed cuts let any free pair pass. The highest pair is then shown with every row as low as it may be, and just the rows that lack room are listed, in order, each with a case in which it lacks most.
+
 **Checked on every call.** Nothing is proved about the C library. Its `sqrt` and `hypot` are checked in exact arithmetic, so that each zone's radius and each distance between dishes is the right one, rounded up to the millimetre. The loss that comes from its `log10` is only checked to be in range. If a check fails, the program stops with no report.
 
 **Only tested:**
 - The free-space loss, and that it's rounded up. The proofs about margins take it as given.
 - Reading the files, so that no row is lost, and refusing bad ones. A survey's figure is proved to lie between the millimetres that are kept for it, but splitting its cell into a sign, digits and an exponent is only tested. So is choosing the nearer millimetre.
+- That writing a plan's printed cuts into the survey file, and running again, gives the same result as the cut survey that the proofs are about. Plans are also compared with a slow model that tries every allowed height (src/cuts.tests).
+- That a row that still lacks room is given the earliest of the cases that tie.
+- That a plan for 5,000 rows, 30 mounts a tower and three cases takes under ten seconds (test/cuts.sh).
 - The report's text, including that it prints each figure and obstacle in the right place, and the other exit codes.
 - That the formulas agree with handbook figures and a separate model (src/model.tests).
