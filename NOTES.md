@@ -1,11 +1,13 @@
 # Notes
 
 ## Open questions
-None.
+- **Should `--cuts` always speak in the survey's own heights when there's growth?** You asked for the answers of a survey that's raised by hand. But that survey's plan nearly always breaks rule 9: write "to 19.8 m" in your survey, and the next run grows it to 22.3 m and refuses the link. Rule 9 wins there, and the advice is worked out in the survey's own heights, with room for cut trees to grow again. Everywhere else you get the raised survey's answer, as you asked. That leaves two oddities, which a yes would remove:
+  - The rare plan that holds up as it is (it only fells to the ground, or the growth is under 0.1 m) gives grown heights after "from", and counts them in its total.
+  - If cutting isn't enough even for the raised survey, rows are shown at their `keep_m` with no growth on top, so one may lack more room than is shown.
 
 ## Rules that must always hold
 1. I'm only told to mount a dish at a position that I said is free.
-2. Every listed pair keeps the beam's clear zone above every surveyed point and its trees, and has the signal margin that I asked for, in every one of my atmospheric cases.
+2. Every listed pair keeps the beam's clear zone above every surveyed point and its trees, at their grown heights, and has the signal margin that I asked for, in every one of my atmospheric cases.
 3. No listed pair could be replaced by a passing pair that's lower at one end and no higher at the other.
 4. No choice is hidden from me: a pair that passes is listed, or else one that's no higher at either end is.
 5. A survey with a large gap is never approved, and nor is one that stops short of a tower. Whatever my link file says, a gap of more than 500 m, or more than a twentieth of the path, is large.
@@ -15,6 +17,7 @@ None.
 9. If I make a plan's cuts in my survey and run again, the link is approved, and the plan's pair is listed.
 10. A plan never cuts below a row's `keep_m`, or more than it must: leave out any cut, or stop it at a higher allowed height, and its pair fails.
 11. I'm told that cutting isn't enough only if no allowed cuts let any free pair pass.
+12. Allowing for growth never makes a pair pass that fails without it.
 
 ## Other rules
 - A clearance, a margin or a gap that exactly equals its limit, once rounded, is accepted.
@@ -34,3 +37,6 @@ None.
 - With `--cuts`, `keep_m` is read as `trees_m` is, with the same range and rounding, except that a blank cell or a missing column means 0. A bad cell is then bad input whatever the verdict would be. Without `--cuts`, the column is ignored.
 - The tenths of a metre that a row can be cut to are counted from the ground, so a `keep_m` of 13.911 allows 13.911, 14, 14.1 and so on.
 - A plan's count of cuts has no thousands separator, as in "2500 cuts".
+- `tree_growth_m` is 0 to 100 m, and `null` is bad input. Every row whose `trees_m` is above 0, by however little, is taken to be that much taller, and may then be over 1,000 m.
+- With growth, the height after a cut's "to" is always the one to cut to now and to write in the survey. What's left grows again, unless it's cut to 0. `keep_m` limits the height before growth.
+- A survey with a tree that grows past 1,000 m couldn't be raised by hand, so its advice is always in the survey's own heights.
