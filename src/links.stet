@@ -1,6 +1,6 @@
 // The link file: two towers, the radio that both of them use, and the atmospheric cases to check.
 import json { Json }
-import ./units { Decibels, Distance, Factor, Height, Metres, PathLength }
+import ./units { Decibels, Distance, Factor, Growth, Height, Metres, PathLength }
 
 pub type Name = Text where not it.is_blank(), "can't be blank"
 pub type Gigahertz = Factor where 0.3 <= it <= 300  // This is the microwave band.
@@ -19,6 +19,7 @@ pub type Cases = List<Case> where it.size > 0, "needs at least one case"
 pub data Link is Json {
   length_m: PathLength,
   max_gap_m: MaxGap?,
+  tree_growth_m: Growth = 0,
   tower_a: Tower,
   tower_b: Tower,
   radio: Radio,

@@ -36,6 +36,21 @@ test "max_gap_m may be longer than any path, but not negative" {
   expect refusal(example, `"max_gap_m": -0.001`) == `"max_gap_m": must be at least 0`
 }
 
+fn growth_refusal(value: Str) -> Text {
+  refusal(`"max_gap_m"`, `"tree_growth_m": ` + value + `, "max_gap_m"`)
+}
+
+test "tree_growth_m is 0 to 100 m, with up to three places, and is 0 if it's absent" {
+  expect Link.read(samples.link_json()).tree_growth_m == 0
+  expect growth_refusal(each("0", "0.001", "100")) == "accepted"
+  expect growth_refusal(each("-1", "-0.001", "100.001")) == `"tree_growth_m": must be 0 to 100`
+  expect growth_refusal("2.0001") == `"tree_growth_m": must have at most 3 digits after the point`
+}
+
+test "a tree_growth_m that isn't a number of metres is refused by name" {
+  expect growth_refusal(each("null", "true", `"tall"`, "[2]", "1e30")).contains("tree_growth_m")
+}
+
 test "a file may begin with a byte-order mark" {
   expect Link.read("\u{feff}{samples.link_json()}").length_m == 12_000
 }

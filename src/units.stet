@@ -16,6 +16,9 @@ pub type Elevation = Metres where -500 <= it <= 9000
 // Of a tree or a dish, above the ground.
 pub type Height = Metres where 0 <= it <= 1000
 
+// How much taller the trees will get.
+pub type Growth = Metres where 0 <= it <= 100
+
 // Whether `rounded` is the least whole number that isn't below dividend / divisor.
 pub spec fn is_rounded_up(rounded: Int, dividend: Int, divisor: Int) -> Bool {
   (rounded - 1) * divisor < dividend <= rounded * divisor
