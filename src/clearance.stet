@@ -5,7 +5,7 @@ import ./links { Case, Gigahertz, KFactor, ZoneFraction }
 import ./rooms { Room }
 import ./roots { is_root_rounded_up, root_rounded_up }
 import ./surveys { Point }
-import ./units { Distance, Height, Metres, PathLength, light_metres_per_second, wavelength }
+import ./units { Distance, Growth, Height, Metres, PathLength, light_metres_per_second, wavelength }
 
 const earth_radius_km = 6371
 
@@ -18,8 +18,9 @@ pub data Beam { at_a: Altitude, at_b: Altitude }
 // The longest path at the lowest frequency has a radius of just under 500 m.
 pub type ZoneRadius = Metres where 0 <= it <= 500
 
-// A survey point, with the radius of the first Fresnel zone above it.
-pub data Obstacle { point: Point, length: PathLength, zone_radius: ZoneRadius }
+// A survey point, with the radius of the first Fresnel zone above it. The point's trees are as they
+// were surveyed, before growth.
+pub data Obstacle { point: Point, length: PathLength, zone_radius: ZoneRadius, growth: Growth }
   where point.is_on_path(length)
 
 // The radius is sqrt(wavelength * d1 * d2 / length), rounded up. In millimetres, the wavelength is
@@ -32,7 +33,12 @@ pub spec fn Obstacle.has_zone_of(self, frequency: Gigahertz) -> Bool {
 
 pub spec fn Obstacle.is_between_towers(self) -> Bool { 0 < @point.distance < @length }
 
-pub fn Obstacle.measure(point: Point, length: PathLength, frequency: Gigahertz) -> Obstacle {
+pub fn Obstacle.measure(
+  point: Point,
+  length: PathLength,
+  frequency: Gigahertz,
+  growth: Growth = 0,
+) -> Obstacle {
   require point.is_on_path(length)
   claim result.has_zone_of(frequency)
 
@@ -44,7 +50,7 @@ pub fn Obstacle.measure(point: Point, length: PathLength, frequency: Gigahertz) 
     i128(light_metres_per_second) * from_a.units * to_b.units,
     frequency.units * length.units,
   ) else panic("the C library's sqrt is right")
-  Obstacle { point, length, zone_radius }
+  Obstacle { point, length, zone_radius, growth }
 }
 
 pub fn Obstacle.with_trees(self, trees: Height) -> Obstacle {
@@ -55,7 +61,12 @@ pub fn Obstacle.with_trees(self, trees: Height) -> Obstacle {
 fn Obstacle.from_a(self) -> Distance { @point.greatest_distance() }
 fn Obstacle.to_b(self) -> Distance { @length - @point.least_distance() }
 
-fn Obstacle.top(self) -> Altitude { @point.ground + @point.trees }
+// Bare ground doesn't grow.
+pub fn Obstacle.grown_trees(self) -> Metres {
+  if @point.trees > 0 { @point.trees + @growth } else { 0 }
+}
+
+fn Obstacle.top(self) -> Metres { @point.ground + @grown_trees() }
 
 // How far the earth's curve lifts the obstacle above the chord between the towers.
 fn Obstacle.earth_bulge(self, k_factor: KFactor) -> Metres {
@@ -130,9 +141,9 @@ pub fn Obstacle.room(self, beam: Beam, case: Case) -> Room {
   Room { spare: @spare(beam, case), zone_radius: @zone_radius }
 }
 
-// Whether beam >= ground + trees + bulge + zone + extra, with nothing rounded. Each term is in
-// millimetres, at its worst for where the obstacle may stand, and both sides are multiplied by all
-// three denominators.
+// Whether beam >= ground + grown trees + bulge + zone + extra, with nothing rounded. Each term is
+// in millimetres, at its worst for where the obstacle may stand, and both sides are multiplied by
+// all three denominators.
 pub spec fn Obstacle.leaves_room(
   self,
   extra_mm: Int,
@@ -147,7 +158,8 @@ pub spec fn Obstacle.leaves_room(
   million = 1_000_000
   rise = beam.at_b.units - beam.at_a.units
   centre = (beam.at_a.units * path + min(rise * least, rise * greatest)) * diameter * million
-  solid = (@point.ground.units + @point.trees.units + extra_mm) * path * diameter * million
+  trees = @point.trees.units + (if @point.trees == 0 { 0 } else { @growth.units })
+  solid = (@point.ground.units + trees + extra_mm) * path * diameter * million
   bulge = greatest * (path - least) * path * million
   zone = @zone_radius.units * fraction.units * path * diameter
   centre >= solid + bulge + zone

@@ -223,7 +223,11 @@ fn height_for(hop: Hop, pair: Pair, obstacle: Obstacle) -> Height? {
   point = obstacle.point
   excess = try hop.excess_height(pair, obstacle)
   if excess == 0 { return point.trees }
-  limit = point.trees - excess
+  grown_limit = obstacle.grown_trees() - excess
+  if grown_limit < 0 { return none }
+
+  // What's left grows again, unless it's cut to the ground.
+  limit = max(grown_limit - obstacle.growth, 0)
   if limit < point.keep { return none }
   max(point.keep, tenth * (limit.units / tenth.units))
 }

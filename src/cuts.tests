@@ -1,7 +1,7 @@
 import ./links { Case, Link }
 import ./samples
 import ./surveys { Survey }
-import ./units { Decibels, Factor }
+import ./units { Decibels, Factor, Growth }
 
 // Each row has a distance, the ground, the trees and the height to keep. The towers stand on ground
 // that's 100 m up, and the rows that fill the gaps are too low to matter.
@@ -55,6 +55,24 @@ test "neither the ground nor what must be kept is lowered, and no tree is raised
     and cleared.obstacles[10].point.trees == left
 }
 
+test "a cut leaves room to grow again, or else goes to the ground, which doesn't grow" {
+  (row, to): (Str, Height) = each(
+    ("100,12,", 6.8),
+    ("100,7,", 6.8),
+    ("100,12,6.879", 6.879),
+    ("106.779,12,", 0.1),
+    ("106.78,12,", 0),
+    ("109.379,12,", 0),
+  )
+  plan = plan_on(Link { ..level_link(), tree_growth_m: 2.5 }, "5000,{row}")
+  expect plan.cuts.map(cut => cut.to) == [to]
+}
+
+test "there's no plan if what must be kept would grow into the beam" {
+  row = each("100,12,6.88", "100,7,7", "107,12,0.001", "109.38,12,")
+  expect advice_on(Link { ..level_link(), tree_growth_m: 2.5 }, "5000,{row}") is :not_enough(_, _)
+}
+
 test "the pair with the fewest metres cut is chosen, though it has more cuts" {
   var link = samples.link([20, 30], [20, 30])
   link.tower_a.feeder_db_per_m = 0.1
@@ -93,7 +111,7 @@ fn Wood.link(self) -> Link {
 }
 
 // Reads the survey afresh, with the cuts written into it.
-fn Wood.hop(self, cuts: [Cut] = []) -> Hop {
+fn Wood.hop(self, growth: Growth, cuts: [Cut] = []) -> Hop {
   var rows = ""
   for i, stand in @stands {
     distance = Metres(2500 * i)
@@ -102,7 +120,7 @@ fn Wood.hop(self, cuts: [Cut] = []) -> Hop {
     rows.add("{distance},{100 + stand.ground / 2},{trees},{Metres.units(675 * stand.keep)}\n")
   }
 
-  wooded_hop(@link(), rows)
+  wooded_hop(Link { ..@link(), tree_growth_m: growth }, rows)
 }
 
 // From the highest, which is to leave the row alone.
@@ -150,7 +168,8 @@ fn model_choice(hop: Hop) -> Choice? {
 }
 
 test "the advice agrees with the model, and a plan that's carried out is approved" (wood: Wood) {
-  hop = wood.hop()
+  growth: Growth = each(0, 0.02, 1.35)
+  hop = wood.hop(growth)
   model = model_choice(hop)
   match advise(hop, verdicts.decide(hop)) {
     :not_needed => expect model?.millimetres == 0
@@ -161,7 +180,7 @@ test "the advice agrees with the model, and a plan that's carried out is approve
     }
     :plan(plan) => {
       expect model == Choice { pair: plan.pair, cuts: plan.cuts, millimetres: plan.total.units }
-      again = wood.hop(plan.cuts)
+      again = wood.hop(growth, plan.cuts)
       expect verdicts.decide(again) is :approved(lowest) and lowest.has(plan.pair)
       expect plan.after.obstacles == again.obstacles
     }

@@ -38,6 +38,9 @@ pub type Hop {
     obstacle.point == @survey.points[i] and obstacle.length == @survey.length
   }
 
+  // Each grows by the link's figure.
+  claim every obstacle in @obstacles { obstacle.growth == @link.tree_growth_m }
+
   // Each zone is that of the link's radio, and each span that of its own pair.
   claim every obstacle in @obstacles { obstacle.has_zone_of(@link.radio.frequency_ghz) }
   claim every pair in @pairs { pair.span.has_length_of(@survey.length, pair.beam) }
@@ -62,7 +65,9 @@ pub fn Hop.measure(take link: Link, take survey: Survey) -> Hop {
 }
 
 fn measure_obstacles(link: Link, survey: Survey) -> List<Obstacle> {
-  survey.points.map(point => Obstacle.measure(point, survey.length, link.radio.frequency_ghz))
+  survey.points.map(
+    point => Obstacle.measure(point, survey.length, link.radio.frequency_ghz, link.tree_growth_m)
+  )
 }
 
 fn measure_pairs(link: Link, survey: Survey) -> List<Pair> {
@@ -74,7 +79,7 @@ fn measure_pairs(link: Link, survey: Survey) -> List<Pair> {
   pairs
 }
 
-// The hop once its trees have these heights, which changes nothing that was measured.
+// The hop once its trees have these heights before growth. That changes nothing that was measured.
 pub fn Hop.with_trees(self, heights: [Height]) -> Hop {
   require heights.size == @obstacles.size
   claim result.link == @link and result.pairs == @pairs and result.obstacles.size == @obstacles.size
@@ -300,14 +305,15 @@ pub proof fn rows_fail_alone(hop: Hop, pair: Pair) {
   claim hop.passes(pair) == every obstacle in hop.obstacles { not hop.fails_at(pair, obstacle) }
 }
 
-// How far the obstacle's top has to come down for the pair not to fail at it. That's none if the
-// signal would be weak even with nothing in the way.
+// How far the obstacle's grown top has to come down for the pair not to fail at it. That's none if
+// the signal would be weak even with nothing in the way.
 pub fn Hop.excess_height(self, pair: Pair, obstacle: Obstacle) -> Metres? {
   claim if result is some(excess) { excess >= 0 }
   claim every trees: Height {
     if trees <= obstacle.point.trees {
-      is_enough = result is some(excess) and trees <= obstacle.point.trees - excess
-      is_enough == not @fails_at(pair, obstacle.with_trees(trees))
+      cut = obstacle.with_trees(trees)
+      is_enough = result is some(excess) and cut.grown_trees() <= obstacle.grown_trees() - excess
+      is_enough == not @fails_at(pair, cut)
     }
   }
 
@@ -321,8 +327,9 @@ pub fn Hop.excess_height(self, pair: Pair, obstacle: Obstacle) -> Metres? {
 // The same for one case. It's negative if the obstacle could be taller.
 fn Hop.excess_in(self, case: Case, pair: Pair, obstacle: Obstacle) -> Metres? {
   claim every trees: Height {
-    is_enough = result is some(excess) and trees <= obstacle.point.trees - excess
-    is_enough == not @fails_in(case, pair, obstacle.with_trees(trees))
+    cut = obstacle.with_trees(trees)
+    is_enough = result is some(excess) and cut.grown_trees() <= obstacle.grown_trees() - excess
+    is_enough == not @fails_in(case, pair, cut)
   }
 
   budget = @open_margin(pair, case) - case.min_margin_db

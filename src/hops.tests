@@ -18,6 +18,26 @@ test "seeing the far tower isn't enough, and the zone may just touch a tree" {
   expect first_pair_passes(samples.link([20.621], [20.621]))
 }
 
+test "trees grow however low they are, but bare ground doesn't" {
+  link = Link { ..samples.link([20.621], [20.621]), tree_growth_m: 2.5 }
+  (clear, blocked) = each(("100,7.5", "100,7.501"), ("110,0", "110,0.0001"))
+  expect first_pair_passes(link, "0,100,0,\n5000,{clear},\n10000,100,0,")
+  expect not first_pair_passes(link, "0,100,0,\n5000,{blocked},\n10000,100,0,")
+}
+
+test "the trees at a tower grow too" {
+  link = Link { ..samples.link([20], [20]), tree_growth_m: 2 }
+  rows = each("0,100,H,\n10000,100,0,", "0,100,0,\n10000,100,H,")
+  expect first_pair_passes(link, rows.replace("H", "18"))
+  expect not first_pair_passes(link, rows.replace("H", "18.001"))
+}
+
+test "the tallest tree on the highest ground may grow past the range of trees_m" {
+  link = Link { ..samples.link([1000], [1000]), tree_growth_m: 100 }
+  hop = samples.hop(link, "0,9000,1000,\n10000,9000,0,")
+  expect hop.obstacles[0].spare(hop.pairs[0].beam, link.cases[0]) == -100
+}
+
 test "one failing case fails the pair, wherever it's listed" {
   var link = samples.link([21], [21])
   link.cases.push(samples.case(1.333, 1))

@@ -48,7 +48,7 @@ test "a feeder's loss goes by the dish's height" {
 // The beam is 10 m up, over an earth that's so flat that its bulge is rounded up to 1 mm.
 fn loss_over(trees: Height, zone_radius: ZoneRadius) -> Decibels {
   point = Point { distance: 500, ground: -0.001, trees, name: "" }
-  obstacle = Obstacle { point, length: 1000, zone_radius }
+  obstacle = Obstacle { point, length: 1000, zone_radius, growth: 0 }
   diffraction_loss(obstacle, Beam { at_a: 10, at_b: 10 }, 1_000_000)
 }
 

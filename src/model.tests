@@ -11,7 +11,15 @@ data Mast { mounts: [Dial; 4], gain: Dial, feeder: Dial }
 data Weather { k: Dial, zone: Dial, rain: Dial, margin: Dial }
 
 // The spots are evenly spaced from tower A to tower B.
-data World { step: Dial, band: Dial, spots: [Spot; 6], a: Mast, b: Mast, weathers: [Weather; 2] }
+data World {
+  step: Dial,
+  band: Dial,
+  spots: [Spot; 6],
+  a: Mast,
+  b: Mast,
+  weathers: [Weather; 2],
+  growth: Dial,
+}
 
 fn World.step_m(self) -> Int { 300 + 200 * @step }
 fn World.ghz(self) -> Int { 5 + 2 * @band }
@@ -42,6 +50,7 @@ fn World.link(self) -> Link {
   Link {
     length_m: Metres(5 * @step_m()),
     max_gap_m: 500,
+    tree_growth_m: Metres.units(500 * @growth),
     tower_a: @a.tower(),
     tower_b: @b.tower(),
     radio: Radio { frequency_ghz: Factor(@ghz()), transmit_dbm: 20, threshold_dbm: -80 },
@@ -69,7 +78,8 @@ fn World.estimate(self, a: F64, b: F64, case: Case) -> Estimate {
     near = F64(i * @step_m())
     far = path - near
     bulge = near * far / (12_742_000.0 * F64(case.k_factor))
-    room = dish_a + rise * near / path - F64(spot.ground_m() + spot.trees) - bulge
+    trees = if spot.trees > 0 { F64(spot.trees) + 0.5 * F64(@growth) } else { 0.0 }
+    room = dish_a + rise * near / path - F64(spot.ground_m()) - trees - bulge
     zone = (299_792_458.0 / (F64(@ghz()) * 1e9) * near * far / path).sqrt()
     spare_m = min(spare_m, room - F64(case.zone_fraction) * zone)
     if zone > 0.0 {
