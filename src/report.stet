@@ -38,11 +38,15 @@ fn join_lines(lines: [Text]) -> Text {
 fn heading(hop: Hop) -> List<Text> {
   link = hop.link
   frequency = link.radio.frequency_ghz.text().without_trailing_zeros()
-  [
+  var lines: List<Text> = [
     "{link.tower_a.name} to {link.tower_b.name}: {metres_text(hop.survey.length)} at {frequency} GHz",
     survey_summary(hop),
-    "",
   ]
+  if link.tree_growth_m > 0 {
+    lines.push("Tree growth: {metres_text(link.tree_growth_m)} allowed for")
+  }
+
+  lines + [""]
 }
 
 fn survey_summary(hop: Hop) -> Text {
