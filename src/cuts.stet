@@ -1,6 +1,6 @@
 // Which trees to cut when a link is refused. A pair passes if it fails at no one row, so each row's
 // cut can be worked out by itself.
-part proofs/cuts
+part regrowth, proofs/cuts
 
 import ./clearance { Obstacle }
 import ./hops { Hop, Pair, rows_fail_alone }
@@ -74,6 +74,7 @@ spec fn are_cuts_between(hop: Hop, after: Hop, cuts: [Cut]) -> Bool {
   cuts == changed.map(row => Cut { point: hop.obstacles[row].point, to: trees_at(after, row) })
 }
 
+// The advice in the survey's own heights, before growth.
 pub fn advise(hop: Hop, verdict: Verdict) -> Advice {
   claim (result is :not_needed) == (verdict is :approved(_))
   claim (result is :fill_gaps_first) == (verdict is :large_gaps(_))

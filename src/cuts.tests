@@ -1,4 +1,5 @@
 import ./links { Case, Link }
+import ./report
 import ./samples
 import ./surveys { Survey }
 import ./units { Decibels, Factor, Growth }
@@ -14,7 +15,7 @@ fn wooded_hop(take link: Link, rows: Str) -> Hop {
 
 fn advice_on(link: Link, rows: Str) -> Advice {
   hop = wooded_hop(link, rows)
-  advise(hop, verdicts.decide(hop))
+  advise_with_growth(hop, verdicts.decide(hop))
 }
 
 fn plan_on(link: Link, rows: Str) -> Plan {
@@ -73,6 +74,19 @@ test "there's no plan if what must be kept would grow into the beam" {
   expect advice_on(Link { ..level_link(), tree_growth_m: 2.5 }, "5000,{row}") is :not_enough(_, _)
 }
 
+test "the raised survey's plan is given only if it holds up when the cut trees grow again" {
+  (growth, row, from, to): (Growth, Str, Height, Height) = each(
+    (0.079, "100,12,", 12.079, 9.3),
+    (0.08, "100,12,", 12, 9.2),
+    (2.5, "109.28,12,", 14.5, 0),
+    (2.5, "109.279,12,", 12, 0),
+    (100, "109.28,900,", 1000, 0),
+    (100, "109.28,900.001,", 900.001, 0),  // This survey can't be raised by hand.
+  )
+  plan = plan_on(Link { ..level_link(), tree_growth_m: growth }, "5000,{row}")
+  expect plan.cuts.map(cut => (cut.point.trees, cut.to)) == [(from, to)] and plan.total == from - to
+}
+
 test "the pair with the fewest metres cut is chosen, though it has more cuts" {
   var link = samples.link([20, 30], [20, 30])
   link.tower_a.feeder_db_per_m = 0.1
@@ -110,13 +124,14 @@ fn Wood.link(self) -> Link {
   link
 }
 
-// Reads the survey afresh, with the cuts written into it.
-fn Wood.hop(self, growth: Growth, cuts: [Cut] = []) -> Hop {
+// Reads the survey afresh, with its trees raised by hand and then the cuts written into it.
+fn Wood.hop(self, growth: Growth, cuts: [Cut] = [], raise: Growth = 0) -> Hop {
   var rows = ""
   for i, stand in @stands {
     distance = Metres(2500 * i)
     cut = cuts.first_where(cut => cut.point.distance == distance)
-    trees = cut?.to else Metres.units(2025 * stand.trees)
+    standing = Metres.units(2025 * stand.trees) + (if stand.trees > 0 { raise } else { 0 })
+    trees = cut?.to else standing
     rows.add("{distance},{100 + stand.ground / 2},{trees},{Metres.units(675 * stand.keep)}\n")
   }
 
@@ -185,4 +200,27 @@ test "the advice agrees with the model, and a plan that's carried out is approve
       expect plan.after.obstacles == again.obstacles
     }
   }
+}
+
+fn Wood.approves(self, growth: Growth, plan: Plan) -> Bool {
+  verdicts.decide(@hop(growth, plan.cuts)) is :approved(lowest) and lowest.has(plan.pair)
+}
+
+test "growth gives the raised survey's answers, apart from a plan that wouldn't be approved" (
+  wood: Wood,
+) {
+  growth: Growth = each(0.001, 0.05, 1.35)
+  hop = wood.hop(growth)
+  raised = wood.hop(0, raise: growth)
+  verdict = verdicts.decide(hop)
+  expect report.text(hop, verdict)
+      .replace("Tree growth: {growth.text().without_trailing_zeros()} m allowed for\n", "")
+    == report.text(raised, verdicts.decide(raised))
+
+  advice = advise_with_growth(hop, verdict)
+  by_hand = advise(raised, verdicts.decide(raised))
+  is_clash = by_hand is :plan(plan) and not wood.approves(growth, plan)
+  expected = if is_clash { advise(hop, verdict) } else { by_hand }
+  expect report.advice_text(advice) == report.advice_text(expected)
+  if advice is :plan(plan) { expect wood.approves(growth, plan) }
 }

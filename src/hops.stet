@@ -89,6 +89,24 @@ pub fn Hop.with_trees(self, heights: [Height]) -> Hop {
   Hop { link: @link, survey: @survey.with_trees(heights), obstacles, pairs: @pairs }
 }
 
+// The hop with its growth added to the survey by hand, and none left to allow for. There's none if
+// that would take a tree out of a survey's range.
+pub fn Hop.raised(self) -> Hop? {
+  var heights = List<Height>()
+  for obstacle in @obstacles { heights.push(try Height.of(obstacle.grown_trees())) }
+  obstacles = List.filled_by(heights.size, i => Obstacle {
+    ..@obstacles[i].with_trees(heights[i]),
+    growth: 0,
+  })
+
+  Hop {
+    link: Link { ..@link, tree_growth_m: 0 },
+    survey: @survey.with_trees(heights),
+    obstacles,
+    pairs: @pairs,
+  }
+}
+
 // How far the received signal is above the radio's threshold.
 pub fn Hop.margin(self, pair: Pair, case: Case) -> Decibels {
   // Each gain and loss counts once.

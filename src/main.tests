@@ -577,3 +577,53 @@ test "a growth that's out of range is bad input" with scenarios {
       == refused(`link.json: "tree_growth_m": must be 0 to 100`)
   })
 }
+
+test "a plan leaves room for growth, and is approved once it's written into the survey"
+    with scenarios {
+  link = growing(low_link([15, 21, 27, 33]), "2.5")
+  block = """
+    Moniya 30 m, Ijaye 33 m
+      Limiting obstacle: trees at 3500 m, with 0.026 m to spare (standard)
+      Free-space loss: 131.54 dB
+      Case             Margin     Needs  Clearance    Needs  Over             Result
+      standard       33.83 dB  30.00 dB    9.981 m  9.955 m  trees at 3500 m  passes
+      subrefraction  33.83 dB  20.00 dB    7.063 m  5.973 m  trees at 3500 m  passes
+      heavy rain     15.95 dB  10.00 dB    9.981 m  5.973 m  trees at 3500 m  passes
+
+    """
+  expect_answer(link, wooded_survey(), 1, """
+    CUTTING PLAN: 4 cuts, 36.15 m in all.
+      trees at 2500 m: from 24 m to 17.3 m
+      teak plantation at 3000 m: from 22.45 m to 11.4 m
+      trees at 3500 m: from 23 m to 17.6 m
+      iroko tree at 9500 m: from 38 m to 25 m
+
+    {block}
+    """)
+  cut = survey_with([
+    "2500,231,17.3,",
+    "3000,236,11.4,teak plantation",
+    "3500,229,17.6,",
+    "9500,221,25,iroko tree",
+  ])
+  with_files(link, cut, () => {
+    ran = run_command("link.json survey.csv")
+    expect ran.exit_code == 0 and ran.stdout.ends_with(block)
+  })
+}
+
+// Cut to its keep_m, the tree would have 1 m of room at first, or else lack 1 m.
+test "growth is shown on top of keep_m only if the raised survey would get a plan" with scenarios {
+  (keep, lack) = each(("44", "1.500"), ("46", "1.000"))
+  with_files(
+    growing(samples.link_json(), "2.5"),
+    survey_keeping(["0,232,47.5,silk-cotton tree,{keep}"]),
+    () => {
+      ran = run_command("link.json survey.csv --cuts")
+      expect ran.exit_code == 1
+        and ran.stdout.contains(
+          "still fails.\n  silk-cotton tree at 0 m: {lack} m too little room (standard)\n\n"
+        )
+    },
+  )
+}
