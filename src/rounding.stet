@@ -11,7 +11,8 @@ pub spec data Site {
   from_a: Int,
   to_b: Int,
   ground: Int,
-  trees: Int,
+  surveyed_trees: Int,
+  trees: Int,  // once they have grown
   ground_at_a: Int,
   ground_at_b: Int,
   zone_radius: Int,
@@ -31,12 +32,15 @@ pub spec fn Site.fits(self, row: Row, first: Row, last: Row, link: Link) -> Bool
   is_in_zone = @zone_radius * @zone_radius * link.radio.frequency_ghz.units * path
     <= 299_792_458 * @from_a * @to_b
 
+  growth = if @surveyed_trees > 0 { link.tree_growth_m.units * @per_mm } else { 0 }
+
   @per_mm > 0
     and @from_a + @to_b == path * @per_mm
     and is_placed
     and is_in_zone
     and row.ground_m.brackets(@ground, @per_mm)
-    and row.trees_m.brackets(@trees, @per_mm)
+    and row.trees_m.brackets(@surveyed_trees, @per_mm)
+    and @trees == @surveyed_trees + growth
     and first.ground_m.brackets(@ground_at_a, @per_mm)
     and last.ground_m.brackets(@ground_at_b, @per_mm)
     and (nearest != 0 or @ground == @ground_at_a)
@@ -72,7 +76,7 @@ pub proof fn passing_pair_is_truly_clear(hop: Hop, pair: Pair, case: Case, at: S
   prove pair.beam.at_b == rows[rows.size - 1].ground_m.down() + pair.b
   prove pair.beam.at_a.units * site.per_mm <= site.ground_at_a + pair.a.units * site.per_mm
   prove pair.beam.at_b.units * site.per_mm <= site.ground_at_b + pair.b.units * site.per_mm
-  prove site.trees <= obstacle.point.trees.units * site.per_mm
+  prove site.trees <= obstacle.grown_trees().units * site.per_mm
 
   // At a tower the ground was rounded down, but the dish and the trees share it, so it cancels.
   if at == 0 {
@@ -110,7 +114,7 @@ spec fn Site.headroom(self, pair: Pair) -> Int {
 spec fn rounded_headroom(obstacle: Obstacle, beam: Beam) -> Int {
   point = obstacle.point
   rise = beam.at_b.units - beam.at_a.units
-  (beam.at_a.units - point.ground.units - point.trees.units) * obstacle.length.units
+  (beam.at_a.units - point.ground.units - obstacle.grown_trees().units) * obstacle.length.units
     + min(rise * point.least_distance().units, rise * point.greatest_distance().units)
 }
 
@@ -120,7 +124,7 @@ spec fn rounded_distances(obstacle: Obstacle) -> Int {
 }
 
 proof fn headroom_is_no_less(site: Site, obstacle: Obstacle, pair: Pair) {
-  spec top = obstacle.point.ground.units + obstacle.point.trees.units
+  spec top = obstacle.point.ground.units + obstacle.grown_trees().units
   spec rounded_a = (pair.beam.at_a.units - top) * site.per_mm
   spec rounded_b = (pair.beam.at_b.units - top) * site.per_mm
   spec true_a = site.ground_at_a + pair.a.units * site.per_mm - site.ground - site.trees
