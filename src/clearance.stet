@@ -170,3 +170,10 @@ proof fn rounding_scales(dividend: Int, divisor: Int, quotient: Int, scale: Int)
   require scale > 0, (quotient - 1) * divisor < dividend <= quotient * divisor
   claim (quotient - 1) * divisor * scale < dividend * scale <= quotient * divisor * scale
 }
+
+pub proof fn zones_are_unique(one: Obstacle, other: Obstacle, frequency: Gigahertz) {
+  require one.point == other.point, one.length == other.length
+  require one.has_zone_of(frequency), other.has_zone_of(frequency)
+
+  claim one.zone_radius == other.zone_radius
+}

@@ -1,6 +1,6 @@
 // A hop is a link laid over its survey. All that the C library works out is measured once, as the
 // hop is made, so judging a pair of mounts needs only exact arithmetic.
-import ./clearance { Beam, Obstacle }
+import ./clearance { Beam, Obstacle, zones_are_unique }
 import ./links { Case, Link }
 import ./losses { Diffraction, Span, clearance_for_loss, diffraction_loss, tower_loss }
 import ./rooms { Room, ranks_are_exact }
@@ -321,6 +321,67 @@ fn Hop.fails_in(self, case: Case, pair: Pair, obstacle: Obstacle) -> Bool {
 // Losses by diffraction don't add up, so a pair that fails always fails at some one obstacle.
 pub proof fn rows_fail_alone(hop: Hop, pair: Pair) {
   claim hop.passes(pair) == every obstacle in hop.obstacles { not hop.fails_at(pair, obstacle) }
+}
+
+// A pair that passes with growth passes on the same link and survey without it.
+pub proof fn growth_never_helps(hop: Hop, plain: Hop, pair: Pair) {
+  require plain.link == Link { ..hop.link, tree_growth_m: 0 }
+  require plain.survey.points == hop.survey.points
+
+  claim if hop.passes(pair) { plain.passes(pair) }
+
+  prove every row, obstacle in hop.obstacles {
+    plain.obstacles[row].zone_radius == obstacle.zone_radius
+  } by {
+    zones_are_unique(obstacle, plain.obstacles[row], hop.link.radio.frequency_ghz)
+  }
+
+  shorter_trees_pass(hop, plain, pair)
+}
+
+// Whether the hops differ only in their trees and their growth.
+pub spec fn Hop.has_same_path(self, other: Hop) -> Bool {
+  other.link == Link { ..@link, tree_growth_m: other.link.tree_growth_m }
+    and other.obstacles.size == @obstacles.size
+    and every row, obstacle in @obstacles {
+      twin = other.obstacles[row]
+      twin == Obstacle { ..obstacle.with_trees(twin.point.trees), growth: twin.growth }
+    }
+}
+
+pub proof fn shorter_trees_pass(tall: Hop, short: Hop, pair: Pair) {
+  require tall.has_same_path(short)
+  require every row, obstacle in tall.obstacles {
+    short.obstacles[row].grown_trees() <= obstacle.grown_trees()
+  }
+
+  claim if tall.passes(pair) { short.passes(pair) }
+
+  prove every row, obstacle in tall.obstacles {
+    if short.fails_at(pair, short.obstacles[row]) { tall.fails_at(pair, obstacle) }
+  } by {
+    shorter_tree_passes(tall, short, pair, obstacle, short.obstacles[row])
+  }
+
+  rows_fail_alone(tall, pair)
+  rows_fail_alone(short, pair)
+}
+
+proof fn shorter_tree_passes(tall: Hop, short: Hop, pair: Pair, tree: Obstacle, twin: Obstacle) {
+  require short.link == Link { ..tall.link, tree_growth_m: short.link.tree_growth_m }
+  require twin == Obstacle { ..tree.with_trees(twin.point.trees), growth: twin.growth }
+  require twin.grown_trees() <= tree.grown_trees()
+
+  claim if short.fails_at(pair, twin) { tall.fails_at(pair, tree) }
+
+  prove every case in tall.link.cases {
+    tree.clearance(pair.beam, case.k_factor) <= twin.clearance(pair.beam, case.k_factor)
+  }
+
+  prove every case in tall.link.cases {
+    diffraction_loss(twin, pair.beam, case.k_factor)
+      <= diffraction_loss(tree, pair.beam, case.k_factor)
+  }
 }
 
 // How far the obstacle's grown top has to come down for the pair not to fail at it. That's none if
