@@ -1,9 +1,9 @@
 // Which trees to cut when a link is refused. A pair passes if it fails at no one row, so each row's
 // cut can be worked out by itself.
-part regrowth, proofs/cuts
+part regrowth, proofs/cuts, proofs/regrowth
 
 import ./clearance { Obstacle }
-import ./hops { Hop, Pair, rows_fail_alone }
+import ./hops { Hop, Pair, rows_fail_alone, shorter_trees_pass }
 import ./surveys { Point }
 import ./units { Height, Metres }
 import ./verdicts { Verdict, decide }

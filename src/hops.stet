@@ -89,11 +89,23 @@ pub fn Hop.with_trees(self, heights: [Height]) -> Hop {
   Hop { link: @link, survey: @survey.with_trees(heights), obstacles, pairs: @pairs }
 }
 
+pub spec fn Hop.is_raised_from(self, hop: Hop) -> Bool {
+  hop.has_same_path(self)
+    and @link.tree_growth_m == 0
+    and @pairs == hop.pairs
+    and every row, obstacle in hop.obstacles {
+      @obstacles[row].point.trees == obstacle.grown_trees()
+    }
+}
+
 // The hop with its growth added to the survey by hand, and none left to allow for. There's none if
 // that would take a tree out of a survey's range.
 pub fn Hop.raised(self) -> Hop? {
-  var heights = List<Height>()
-  for obstacle in @obstacles { heights.push(try Height.of(obstacle.grown_trees())) }
+  claim (result is none) == any obstacle in @obstacles { obstacle.grown_trees() > 1000 }
+  claim if result is some(raised) { raised.is_raised_from(self) }
+
+  if @obstacles.any(obstacle => obstacle.grown_trees() > 1000) { return none }
+  heights = @obstacles.map(obstacle => Height(obstacle.grown_trees()))
   obstacles = List.filled_by(heights.size, i => Obstacle {
     ..@obstacles[i].with_trees(heights[i]),
     growth: 0,
