@@ -376,7 +376,6 @@ pub proof fn shorter_trees_pass(tall: Hop, short: Hop, pair: Pair) {
   }
 
   rows_fail_alone(tall, pair)
-  rows_fail_alone(short, pair)
 }
 
 proof fn shorter_tree_passes(tall: Hop, short: Hop, pair: Pair, tree: Obstacle, twin: Obstacle) {

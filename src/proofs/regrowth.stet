@@ -51,7 +51,6 @@ proof fn remedy_suits_raised(hop: Hop, raised: Hop, after: Hop, pair: Pair) {
   twin = with_same_cuts(raised, hop, after)
   prove is_cut_from(twin, raised)
   shorter_trees_pass(after, twin, pair)
-  prove is_remedy(raised, twin, pair)
 }
 
 proof fn no_remedy_is_missed(hop: Hop, raised: Hop) {
@@ -113,10 +112,7 @@ proof fn surveyed_plan_holds(hop: Hop, plan: Plan, again: Hop) {
 
   same_rows_are_cut(hop, again, hop, plan)
   no_lower_pair_passes(hop, plan.after, plan.pair)
-  prove every rival in hop.pairs { again.passes(rival) == plan.after.passes(rival) } by {
-    shorter_trees_pass(again, plan.after, rival)
-    shorter_trees_pass(plan.after, again, rival)
-  }
+  prove every rival in hop.pairs { again.passes(rival) == plan.after.passes(rival) }
 }
 
 // `planned` is the hop that the plan was made for.
