@@ -38,15 +38,26 @@ grep -q '^CUTTING PLAN: 2500 cuts, ' out
 test "$(grep '^West [0-9]' out | tail -n 1)" = 'West 60 m, East 60 m'
 
 # Make the printed cuts in the survey. The link is then approved, with the block that the plan gave.
-awk '
-  NR == FNR { if ($5 == "from") cut[$3] = $9; next }
-  $1 in cut { $3 = cut[$1] }
-  { print }
-' out FS=, OFS=, survey.csv > cut.csv
-"$PROGRAM" link.json cut.csv > again
-test "$(tail -n 7 again)" = "$(tail -n 7 out)"
+carry_out() {
+  awk '
+    NR == FNR { if ($5 == "from") cut[$3] = $9; next }
+    $1 in cut { $3 = cut[$1] }
+    { print }
+  ' out FS=, OFS=, survey.csv > cut.csv
+  "$PROGRAM" link.json cut.csv > again
+  test "$(tail -n 7 again)" = "$(tail -n 7 out)"
+}
+
+carry_out
 
 # No pair is found to be hopeless until the very last row.
 sed '$s/.*/10000,100,61,61/' survey.csv > walled.csv
 advise walled.csv
 grep -q '^  trees at 10000 m: 1.000 m too little room (standard)$' out
+
+# With growth, the raised survey's plan doesn't hold up, so a second one has to be worked out.
+sed -i 's/"length_m"/"tree_growth_m": 2.5, &/' link.json
+advise survey.csv
+grep -q '^Tree growth: 2.5 m allowed for$' out
+grep -q '^CUTTING PLAN: 2500 cuts, ' out
+carry_out
