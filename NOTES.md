@@ -38,5 +38,5 @@
 - The tenths of a metre that a row can be cut to are counted from the ground, so a `keep_m` of 13.911 allows 13.911, 14, 14.1 and so on.
 - A plan's count of cuts has no thousands separator, as in "2500 cuts".
 - `tree_growth_m` is 0 to 100 m, and `null` is bad input. Every row whose `trees_m` is above 0, by however little, is taken to be that much taller, and may then be over 1,000 m.
-- With growth, the height after a cut's "to" is always the one to cut to now and to write in the survey. What's left grows again, unless it's cut to 0. `keep_m` limits the height before growth.
+- `keep_m` limits the height that a row is cut to, before it grows again.
 - A survey with a tree that grows past 1,000 m couldn't be raised by hand, so its advice is always in the survey's own heights.

@@ -44,15 +44,18 @@ With `--cuts`, the report is followed by a blank line and one of four answers. T
 
 A row can be cut to its `keep_m`, or to any whole tenth of a metre above that. The ground is never lowered. A plan leaves each row as high as it can, for both room and signal, since a tree with room can still cost too much by diffraction.
 
+With `tree_growth_m`, the height after "to" is the one to cut to now, and to write in your survey. What's left grows again, unless it's cut to 0. So the answer is the one for a survey that you've raised by hand, except where that's a plan that would fail once the cut trees had grown, as most would. Then it's worked out in your survey's own heights, with room left for the growth, and it may be that cutting isn't enough. Where the raised survey's answer stands, "from" is a grown height, and rows that are cut are shown with no growth on top.
+
 **A plan covers the surveyed rows alone, not the trees between or beside them.**
 
 ## What you supply
-**The link** is JSON, like [example/link.json](example/link.json). Every field but `max_gap_m` is required.
+**The link** is JSON, like [example/link.json](example/link.json). Every field but `max_gap_m` and `tree_growth_m` is required.
 
 | In | Field | Meaning |
 |-|-|-|
 | the file | `length_m` | Distance on the map from tower A to tower B |
 | | `max_gap_m` | Longest stretch allowed between survey rows. The default is 100 m. Its ceiling is 500 m, or a twentieth of the path rounded down to the millimetre if that's less. The ceiling is used in place of any limit above it. If that limit was yours, the report adds "(the most allowed on this path)" |
+| | `tree_growth_m` | Growth to allow for, from 0 to 100 m with at most three decimal places. The default is 0. Every row whose `trees_m` is above 0 is taken to be this much taller, even a building or a tower's own row. Bare ground doesn't grow. If it's above 0, the report adds a line such as "Tree growth: 2.5 m allowed for" |
 | `tower_a`, `tower_b` | `name` | |
 | | `free_mounts_m` | Heights above the ground where a dish's centre can go |
 | | `dish_gain_dbi` | The dish's gain |
@@ -65,7 +68,7 @@ A row can be cut to its `keep_m`, or to any whole tenth of a metre above that. T
 | | `air_db_per_km` | Loss to rain and gases, averaged over the whole path |
 | | `min_margin_db` | Margin needed after all losses |
 
-**The survey** is CSV, like [example/survey.csv](example/survey.csv), with the columns `distance_m` (from tower A), `ground_m` (above sea level), `trees_m` (above the ground) and, if you like, `name`. Rows go in order from 0 to `length_m`, and the first and last give the ground at the towers. Clearance is checked at the rows alone, so give every crest and tall tree a row. The zone widens fastest near a dish, so rows need to be closer there when trees or ground come near the dish's height. Count buildings and expected growth in `trees_m`.
+**The survey** is CSV, like [example/survey.csv](example/survey.csv), with the columns `distance_m` (from tower A), `ground_m` (above sea level), `trees_m` (above the ground) and, if you like, `name`. Rows go in order from 0 to `length_m`, and the first and last give the ground at the towers. Clearance is checked at the rows alone, so give every crest and tall tree a row. The zone widens fastest near a dish, so rows need to be closer there when trees or ground come near the dish's height. Count buildings in `trees_m`. Give heights as they stand now, since `tree_growth_m` adds the growth.
 
 For `--cuts`, the survey may also have `keep_m`: the height that must stay, for a building or trees that you have no leave to fell. A row whose `keep_m` is at or above its trees can't be cut. A blank cell or a missing column means 0, so a building with no `keep_m`, or one under a misspelled heading, may be cut like a tree. Without `--cuts` the column is ignored.
 
@@ -86,12 +89,13 @@ d1 and d2 are distances on the map, and clearance is measured straight up. That 
 The diffraction loss is ITU-R P.530's rough estimate for average terrain. Reflections and multipath fading aren't modelled, so allow for them in `min_margin_db`.
 
 ## What's proved, and what's tested
-**Proved,** for any link and survey that have been read:
+**Proved,** for any link and survey that have been read, with the trees at their grown heights:
 - Only free mounts are listed.
 - In every case, each listed pair keeps its clear zone above every surveyed point. Nothing is proved about what lies between them. It holds for the survey's unrounded figures and the formula's exact radius, so rounding never makes a blocked beam look clear (src/rounding.stet). The first and last rows are taken to stand exactly at the towers.
 - Once the survey's figures and the zone's radius have been rounded, an obstacle's clearance and its room to spare are never overstated, and are short by less than 3 mm. So one with 3 mm to spare is never refused.
 - In every case, each listed pair's margin is at least what's needed. The margin is the transmitted power and both dishes' gains, less the threshold, both towers' losses, the free-space loss, the air's loss and the worst diffraction at any point.
 - The feeder, air and diffraction losses are those of their formulas, on the rounded lengths, rounded up to 0.01 dB.
+- Allowing for growth never makes a pair pass that fails without it.
 - No listed pair could be replaced by a passing pair that's lower at one end and no higher at the other.
 - Unless the survey has a large gap, each passing pair of free mounts is listed, or else one that's no higher at either end is.
 - Each case's obstacle, and each pair's limiting obstacle, is the one that the rule above picks. Shares are compared exactly, on lengths that are rounded to the millimetre. A tie goes to the earliest case, and then to the obstacle nearest tower A.
@@ -108,12 +112,18 @@ The diffraction loss is ITU-R P.530's rough estimate for average terrain. Reflec
 - No allowed cuts let any free pair pass with fewer metres cut, or with as few and a pair that wins the tie.
 - Cutting is said not to be enough only if no allowed cuts let any free pair pass. The highest pair is then shown with every row as low as it may be, and just the rows that lack room are listed, in order, each with a case in which it lacks most.
 
+With growth, those hold for the survey that the answer was worked out on: the raised one, or yours. Either way, these are proved for your own survey, whose cut trees grow again:
+- A plan makes only allowed cuts, and once they're made the link is approved and the plan's pair is listed.
+- Leave out any cut, or stop it at a higher allowed height, and that pair fails.
+- Cutting is said not to be enough only if no allowed cuts let any free pair pass.
+
 **Checked on every call.** Nothing is proved about the C library. Its `sqrt` and `hypot` are checked in exact arithmetic, so that each zone's radius and each distance between dishes is the right one, rounded up to the millimetre. The loss that comes from its `log10` is only checked to be in range. If a check fails, the program stops with no report.
 
 **Only tested:**
 - The free-space loss, and that it's rounded up. The proofs about margins take it as given.
 - Reading the files, so that no row is lost, and refusing bad ones. A survey's figure is proved to lie between the millimetres that are kept for it, but splitting its cell into a sign, digits and an exponent is only tested. So is choosing the nearer millimetre.
 - That writing a plan's printed cuts into the survey file, and running again, gives the same result as the cut survey that the proofs are about. Plans are also compared with a slow model that tries every allowed height (src/cuts.tests).
+- That growth gives the same report as a survey that's raised by hand, and the same answer to `--cuts` unless that's a plan that wouldn't be approved (src/cuts.tests).
 - That a row that still lacks room is given the earliest of the cases that tie.
 - That a plan for 5,000 rows, 30 mounts a tower and three cases takes under ten seconds (test/cuts.sh).
 - The report's text, including that it prints each figure and obstacle in the right place, and the other exit codes.
