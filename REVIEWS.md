@@ -1,0 +1,24 @@
+# Reviews
+
+## 2027-01-08, at 766ced3
+**No bug found.**
+
+### Tried
+- 6,000 random links with `--cuts`, most with growth, against a separate model of README.md's rules that tries every allowed height. Every pair, figure, obstacle, plan and exit code agreed.
+- 1,500 links at the ends of every range, with rows a millimetre from a tower and control characters in a case's name. None panicked.
+- Odd files: a byte-order mark, CRLF, lone CRs, UTF-16, ditto marks, ragged rows, repeated columns and fields, a file given twice over, huge exponents and 100,000 decimal places. Also the edges of `tree_growth_m`, pipes, a symbolic link, and a full or closed output.
+- Large inputs: a million rows with 15 mounts a tower and `--cuts` took 5 s, and 20,000 rows with 1,000 mounts a tower took 11 s without it.
+
+### For the owner to decide
+None of these breaks a written rule, but each could hurt a user. They're worst first, and start from the files in example/.
+
+1. **With growth, "cutting isn't enough" can leave out a building that blocks the beam.** Set `tree_growth_m` to 2.5 and heavy rain's `min_margin_db` to 20. Make the row at 3000 m a church, with `trees_m` and `keep_m` both 26. The report says that the church has "1.074 m too little room". The advice under it lists no row, as if only the signal were weak, and says that the same church has "1.426 m to spare", though it can't be cut. Someone who then buys a stronger radio is still refused. It's what a hand-raised survey gives, as the ticket asked. It isn't rare: of 2,491 random answers of this kind with growth, 2,021 differed from the answer in the survey's own heights, and 305 of those left out rows. Should these rows be shown grown?
+2. **With growth, a plan doesn't say which heights it's in.** With 2.5 m of growth, the row `3000,263.3,16` gets "from 16 m to 0 m", and `3000,263.4,16` gets "from 18.5 m to 0 m". With 0.01 m of growth and `3000,236,30`, the plan promises 0.026 m to spare, and the next run finds 0.016 m. A yes to the open question in NOTES.md would settle both this and the first.
+3. **Most plans with growth aren't the hand-raised survey's,** though the ticket asks for its answers. With 2.5 m and `3000,236,30`, the plan is "from 30 m to 24.9 m", and by hand it's "from 32.5 m to 27.4 m". This is deliberate, and keeps rule 9, but you haven't yet agreed to it.
+4. **Ditto marks can still swallow a row that's a cell short.** Replace the row at 3000 m with the two lines `3000,236,16,"` and `3100,280,"`. The second is taken as part of a name, and the link is APPROVED. Spelled out, that row has 32.796 m too little room. Should every cell that runs over a line be refused?
+5. **`--cuts` is slow on a fine survey with hundreds of mounts.** A 50 km path with a row every metre, 201 mounts a tower, growth and one tree in the way took 77 s, against 0.3 s without `--cuts`. A wooded one of 30 km with 200 mounts was stopped after 100 s. The size that you asked for takes 0.5 s. Do you have links this large?
+
+You've already accepted these three, and each still gives no warning:
+- Under the heading `Keep_m`, a row that must stay is put in the plan to be cut.
+- With no `name` column, a last row of `12000,225,45` is refused. Cut off at `12000,225,4`, it's approved.
+- Level forest of 20 m, with dishes at 21 m and 120 m, is approved with a row every 500 m, and refused once there's a row at 150 m.
