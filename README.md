@@ -40,7 +40,7 @@ With `--cuts`, the report is followed by a blank line and one of four answers. T
         trees at 2500 m: from 24 m to 19.8 m
         teak plantation at 3000 m: from 22.45 m to 13.9 m
 
-- `CUTTING ISN'T ENOUGH`, otherwise. It shows the highest pair with every row cut as low as it may be, and lists each row that still lacks room, with the case in which it lacks most. There are none if only the signal is weak.
+- `CUTTING ISN'T ENOUGH`, otherwise. It shows the highest pair with every row cut as low as it may be, and lists each row that still lacks room, with the case in which it lacks most. There are none if only the signal is weak. With growth, this list can miss a row: see [what's proved](#whats-proved-and-whats-tested).
 
 A row can be cut to its `keep_m`, or to any whole tenth of a metre above that. The ground is never lowered. A plan leaves each row as high as it can, for both room and signal, since a tree with room can still cost too much by diffraction.
 
@@ -89,33 +89,34 @@ d1 and d2 are distances on the map, and clearance is measured straight up. That 
 The diffraction loss is ITU-R P.530's rough estimate for average terrain. Reflections and multipath fading aren't modelled, so allow for them in `min_margin_db`.
 
 ## What's proved, and what's tested
-**Proved,** for any link and survey that have been read, with the trees at their grown heights:
+**Proved,** for any link and survey that have been read, with the trees at their grown heights. The proofs use the formulas above, and cover the surveyed rows alone, not what lies between them.
 - Only free mounts are listed.
-- In every case, each listed pair keeps its clear zone above every surveyed point. Nothing is proved about what lies between them. It holds for the survey's unrounded figures and the formula's exact radius, so rounding never makes a blocked beam look clear (src/rounding.stet). The first and last rows are taken to stand exactly at the towers.
-- Once the survey's figures and the zone's radius have been rounded, an obstacle's clearance and its room to spare are never overstated, and are short by less than 3 mm. So one with 3 mm to spare is never refused.
-- In every case, each listed pair's margin is at least what's needed. The margin is the transmitted power and both dishes' gains, less the threshold, both towers' losses, the free-space loss, the air's loss and the worst diffraction at any point.
+- In every case, each listed pair keeps its clear zone above every row. This holds for the survey's unrounded figures and the formula's exact radius, so rounding never makes a blocked beam look clear (src/rounding.stet). The first and last rows are taken to stand exactly at the towers.
+- Once the survey's figures and the zone's radius have been rounded, a row's clearance and its room to spare are never overstated, and are short by less than 3 mm. So a row with 3 mm to spare is never said to lack room, though it may still cost too much signal.
+- In every case, each listed pair's margin is at least what's needed. The margin is the transmitted power and both dishes' gains, less the threshold, both towers' losses, the free-space loss, the air's loss and the worst diffraction at any row.
 - The feeder, air and diffraction losses are those of their formulas, on the rounded lengths, rounded up to 0.01 dB.
 - Allowing for growth never makes a pair pass that fails without it.
 - No listed pair could be replaced by a passing pair that's lower at one end and no higher at the other.
 - Unless the survey has a large gap, each passing pair of free mounts is listed, or else one that's no higher at either end is.
-- Each case's obstacle, and each pair's limiting obstacle, is the one that the rule above picks. Shares are compared exactly, on lengths that are rounded to the millimetre. A tie goes to the earliest case, and then to the obstacle nearest tower A.
+- Each case's obstacle, and each pair's limiting obstacle, is picked by the rule under "Running it". Shares are compared exactly, on lengths that are rounded to the millimetre. A tie goes to the earliest case, and then to the obstacle nearest tower A.
 - So a listed pair's limiting obstacle stands between the towers, and no row between them, in any case, has a smaller share of its zone to spare. An obstructed case's obstacle has too little room, and no row in that case lacks more.
 - With distances taken to the millimetre, a survey reaches both towers, and one with a gap over the limit is never approved. Its refusal lists exactly those gaps, in order. Whatever the link file says, a gap of more than 500 m, or more than a twentieth of the path, is never approved.
 - The figure for the largest gap is the greatest distance between two neighbouring rows.
-- If no pair passes, the refusal shows the highest free mount on each tower.
+- If there's no large gap and no pair passes, the refusal shows the highest free mount on each tower.
 - Once a link has been judged, the exit code is 0 just when it was approved and the report was written.
 
-**Proved of `--cuts`,** on heights that have been rounded up to the millimetre:
-- A plan makes only allowed cuts, so none goes below a row's `keep_m`. It lists just the rows that it lowers, in order, and its total is their sum.
-- With the plan's heights in place of the trees, the link is approved and the plan's pair is listed.
-- Leave out any cut, or stop it at a higher allowed height, and that pair fails.
-- No allowed cuts let any free pair pass with fewer metres cut, or with as few and a pair that wins the tie.
-- Cutting is said not to be enough only if no allowed cuts let any free pair pass. The highest pair is then shown with every row as low as it may be, and just the rows that lack room are listed, in order, each with a case in which it lacks most.
-
-With growth, those hold for the survey that the answer was worked out on: the raised one, or yours. Either way, these are proved for your own survey, whose cut trees grow again:
-- A plan makes only allowed cuts, and once they're made the link is approved and the plan's pair is listed.
+**Proved of `--cuts`, with or without growth,** on heights that have been rounded up to the millimetre:
+- A plan cuts a row only to its `keep_m`, or to a whole tenth of a metre above that. It lists just the rows that it lowers, in order.
+- Once its cuts are made, the link is approved and the plan's pair is listed, even after the cut trees have grown again.
 - Leave out any cut, or stop it at a higher allowed height, and that pair fails.
 - Cutting is said not to be enough only if no allowed cuts let any free pair pass.
+
+**Proved of `--cuts` without growth:**
+- A plan's total is the metres that come off your survey's trees.
+- No allowed cuts let any free pair pass with fewer metres cut. Of pairs that tie, the plan's is the lowest on tower A, and then on tower B.
+- When cutting isn't enough, the highest pair is shown with every row as low as it may be. Just the rows that still lack room are listed, in order, each with a case in which it lacks most.
+
+With growth, those three may hold only for a copy of your survey that has the growth added to its trees, and in which nothing grows after it's cut. The answer doesn't say when it comes from that copy. If it does, its total counts growth that isn't there yet, and it can show more room and signal than you'll have. **A row that would still block the beam, such as a building, can then be missing from the list under `CUTTING ISN'T ENOUGH`.**
 
 **Checked on every call.** Nothing is proved about the C library. Its `sqrt` and `hypot` are checked in exact arithmetic, so that each zone's radius and each distance between dishes is the right one, rounded up to the millimetre. The loss that comes from its `log10` is only checked to be in range. If a check fails, the program stops with no report.
 
