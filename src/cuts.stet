@@ -74,6 +74,13 @@ spec fn are_cuts_between(hop: Hop, after: Hop, cuts: [Cut]) -> Bool {
   cuts == changed.map(row => Cut { point: hop.obstacles[row].point, to: trees_at(after, row) })
 }
 
+// The rows that lack room even when they're cut as low as they may be, once they've grown again.
+spec fn still_in_the_way(hop: Hop, pair: Pair) -> List<Obstacle> {
+  hop.obstacles
+    .map(obstacle => obstacle.with_trees(min(obstacle.point.trees, obstacle.point.keep)))
+    .filter(obstacle => hop.link.cases.any(case => obstacle.spare(pair.beam, case) < 0))
+}
+
 // The advice in the survey's own heights, before growth.
 pub fn advise(hop: Hop, verdict: Verdict) -> Advice {
   claim (result is :not_needed) == (verdict is :approved(_))

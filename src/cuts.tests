@@ -186,12 +186,13 @@ test "the advice agrees with the model, and a plan that's carried out is approve
   growth: Growth = each(0, 0.02, 1.35)
   hop = wood.hop(growth)
   model = model_choice(hop)
-  match advise(hop, verdicts.decide(hop)) {
+  match advise_with_growth(hop, verdicts.decide(hop)) {
     :not_needed => expect model?.millimetres == 0
     :fill_gaps_first => panic("the survey has no large gap")
     :not_enough(cleared, _) => {
       expect model is none
       expect cleared.obstacles.map(obstacle => obstacle.point.trees) == model_lowest(hop)
+      expect cleared.obstacles == wood.hop(growth, cuts_between(hop, cleared)).obstacles
     }
     :plan(plan) => {
       expect model == Choice { pair: plan.pair, cuts: plan.cuts, millimetres: plan.total.units }

@@ -49,6 +49,17 @@ pub fn advise_with_growth(hop: Hop, verdict: Verdict) -> Advice {
     }
   }
 
+  claim if result is :plan(plan) {
+    is_best_remedy(hop, plan.after, plan.pair)
+      and plan.total.units == millimetres_cut(hop, plan.after)
+      and are_cuts_between(hop, plan.after, plan.cuts)
+  }
+
+  // Nothing that would still block the beam is left off the list, and nothing else is on it.
+  claim if result is :not_enough(cleared, shown) {
+    cleared.shortfalls(shown).map(row => row.obstacle) == still_in_the_way(hop, shown)
+  }
+
   if hop.link.tree_growth_m > 0 and verdict is :nothing_passes(_) and hop.raised() is some(raised) {
     advice = advise(raised, verdict)
     :plan(plan) = advice else {
