@@ -1,9 +1,7 @@
 # Notes
 
 ## Open questions
-- **Should `--cuts` always speak in the survey's own heights when there's growth?** You asked for the answers of a survey that's raised by hand. But that survey's plan nearly always breaks rule 9: write "to 19.8 m" in your survey, and the next run grows it to 22.3 m and refuses the link. Rule 9 wins there, and the advice is worked out in the survey's own heights, with room for cut trees to grow again. Everywhere else you get the raised survey's answer, as you asked. That leaves two oddities, which a yes would remove:
-  - The rare plan that holds up as it is (it only fells to the ground, or the growth is under 0.1 m) gives grown heights after "from", and counts them in its total.
-  - If cutting isn't enough even for the raised survey, rows are shown at their `keep_m` with no growth on top, so one may lack more room than is shown.
+None.
 
 ## Rules that must always hold
 1. I'm only told to mount a dish at a position that I said is free.
@@ -18,6 +16,8 @@
 10. A plan never cuts below a row's `keep_m`, or more than it must: leave out any cut, or stop it at a higher allowed height, and its pair fails.
 11. I'm told that cutting isn't enough only if no allowed cuts let any free pair pass.
 12. Allowing for growth never makes a pair pass that fails without it.
+13. With or without growth, a plan's total is the metres that come off my survey's trees, and no allowed cuts let any free pair pass with fewer.
+14. When cutting isn't enough, just the rows that would still lack room, once cut as low as allowed and grown again, are listed.
 
 ## Other rules
 - A clearance, a margin or a gap that exactly equals its limit, once rounded, is accepted.
@@ -39,4 +39,3 @@
 - A plan's count of cuts has no thousands separator, as in "2500 cuts".
 - `tree_growth_m` is 0 to 100 m, and `null` is bad input. Every row whose `trees_m` is above 0, by however little, is taken to be that much taller, and may then be over 1,000 m.
 - `keep_m` limits the height that a row is cut to, before it grows again.
-- A survey with a tree that grows past 1,000 m couldn't be raised by hand, so its advice is always in the survey's own heights.

@@ -40,11 +40,11 @@ With `--cuts`, the report is followed by a blank line and one of four answers. T
         trees at 2500 m: from 24 m to 19.8 m
         teak plantation at 3000 m: from 22.45 m to 13.9 m
 
-- `CUTTING ISN'T ENOUGH`, otherwise. It shows the highest pair with every row cut as low as it may be, and lists each row that still lacks room, with the case in which it lacks most. There are none if only the signal is weak. With growth, this list can miss a row: see [what's proved](#whats-proved-and-whats-tested).
+- `CUTTING ISN'T ENOUGH`, otherwise. It shows the highest pair with every row cut as low as it may be, and lists each row that still lacks room, with the case in which it lacks most. There are none if only the signal is weak.
 
 A row can be cut to its `keep_m`, or to any whole tenth of a metre above that. The ground is never lowered. A plan leaves each row as high as it can, for both room and signal, since a tree with room can still cost too much by diffraction.
 
-With `tree_growth_m`, the height after "to" is the one to cut to now, and to write in your survey. What's left grows again, unless it's cut to 0. So the answer is the one for a survey that you've raised by hand, except where that's a plan that would fail once the cut trees had grown, as most would. Then it's worked out in your survey's own heights, with room left for the growth, and it may be that cutting isn't enough. Where the raised survey's answer stands, "from" is a grown height, and rows that are cut are shown with no growth on top.
+With `tree_growth_m`, "from", "to", the total and the choice of the least cutting all go by your survey's own heights. So the height after "to" is the one to cut to now, and to write in your survey. Room and signal count the growth on whatever is left standing, and none on a row that's cut to 0.
 
 **A plan covers the surveyed rows alone, not the trees between or beside them.**
 
@@ -110,13 +110,9 @@ The diffraction loss is ITU-R P.530's rough estimate for average terrain. Reflec
 - Once its cuts are made, the link is approved and the plan's pair is listed, even after the cut trees have grown again.
 - Leave out any cut, or stop it at a higher allowed height, and that pair fails.
 - Cutting is said not to be enough only if no allowed cuts let any free pair pass.
-
-**Proved of `--cuts` without growth:**
 - A plan's total is the metres that come off your survey's trees.
 - No allowed cuts let any free pair pass with fewer metres cut. Of pairs that tie, the plan's is the lowest on tower A, and then on tower B.
-- When cutting isn't enough, the highest pair is shown with every row as low as it may be. Just the rows that still lack room are listed, in order, each with a case in which it lacks most.
-
-With growth, those three may hold only for a copy of your survey that has the growth added to its trees, and in which nothing grows after it's cut. The answer doesn't say when it comes from that copy. If it does, its total counts growth that isn't there yet, and it can show more room and signal than you'll have. **A row that would still block the beam, such as a building, can then be missing from the list under `CUTTING ISN'T ENOUGH`.**
+- When cutting isn't enough, the highest pair is shown with every row as low as it may be. Just the rows that still lack room, once they've grown again, are listed, in order, each with a case in which it lacks most.
 
 **Checked on every call.** Nothing is proved about the C library. Its `sqrt` and `hypot` are checked in exact arithmetic, so that each zone's radius and each distance between dishes is the right one, rounded up to the millimetre. The loss that comes from its `log10` is only checked to be in range. If a check fails, the program stops with no report.
 
@@ -124,7 +120,7 @@ With growth, those three may hold only for a copy of your survey that has the gr
 - The free-space loss, and that it's rounded up. The proofs about margins take it as given.
 - Reading the files, so that no row is lost, and refusing bad ones. A survey's figure is proved to lie between the millimetres that are kept for it, but splitting its cell into a sign, digits and an exponent is only tested. So is choosing the nearer millimetre.
 - That writing a plan's printed cuts into the survey file, and running again, gives the same result as the cut survey that the proofs are about. Plans are also compared with a slow model that tries every allowed height (src/cuts.tests).
-- That growth gives the same report as a survey that's raised by hand, and the same answer to `--cuts` unless that's a plan that wouldn't be approved (src/cuts.tests).
+- That growth gives the same report as a survey that's raised by hand, apart from what `--cuts` adds (src/cuts.tests).
 - That a row that still lacks room is given the earliest of the cases that tie.
 - That a plan for 5,000 rows, 30 mounts a tower and three cases takes under ten seconds (test/cuts.sh).
 - The report's text, including that it prints each figure and obstacle in the right place, and the other exit codes.

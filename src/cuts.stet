@@ -1,9 +1,9 @@
 // Which trees to cut when a link is refused. A pair passes if it fails at no one row, so each row's
 // cut can be worked out by itself.
-part regrowth, proofs/cuts, proofs/regrowth
+part proofs/cuts
 
 import ./clearance { Obstacle }
-import ./hops { Hop, Pair, rows_fail_alone, shorter_trees_pass }
+import ./hops { Hop, Pair, rows_fail_alone }
 import ./surveys { Point }
 import ./units { Height, Metres }
 import ./verdicts { Verdict, decide }
@@ -81,7 +81,7 @@ spec fn still_in_the_way(hop: Hop, pair: Pair) -> List<Obstacle> {
     .filter(obstacle => hop.link.cases.any(case => obstacle.spare(pair.beam, case) < 0))
 }
 
-// The advice in the survey's own heights, before growth.
+// Cuts go by the survey's own heights. Room and signal count the growth on what's left standing.
 pub fn advise(hop: Hop, verdict: Verdict) -> Advice {
   claim (result is :not_needed) == (verdict is :approved(_))
   claim (result is :fill_gaps_first) == (verdict is :large_gaps(_))
@@ -119,6 +119,11 @@ pub fn advise(hop: Hop, verdict: Verdict) -> Advice {
     verdict == :nothing_passes(shown)
       and is_cut_from(cleared, hop)
       and every row, obstacle in hop.obstacles { trees_at(cleared, row) <= obstacle.point.keep }
+  }
+
+  // Nothing that would still block the beam is left off the list, and nothing else is on it.
+  claim if result is :not_enough(cleared, shown) {
+    cleared.shortfalls(shown).map(row => row.obstacle) == still_in_the_way(hop, shown)
   }
 
   highest = match verdict {

@@ -15,7 +15,7 @@ fn wooded_hop(take link: Link, rows: Str) -> Hop {
 
 fn advice_on(link: Link, rows: Str) -> Advice {
   hop = wooded_hop(link, rows)
-  advise_with_growth(hop, verdicts.decide(hop))
+  advise(hop, verdicts.decide(hop))
 }
 
 fn plan_on(link: Link, rows: Str) -> Plan {
@@ -74,14 +74,14 @@ test "there's no plan if what must be kept would grow into the beam" {
   expect advice_on(Link { ..level_link(), tree_growth_m: 2.5 }, "5000,{row}") is :not_enough(_, _)
 }
 
-test "the raised survey's plan is given only if it holds up when the cut trees grow again" {
+test "a cut is counted from the surveyed height, whatever the growth" {
   (growth, row, from, to): (Growth, Str, Height, Height) = each(
-    (0.079, "100,12,", 12.079, 9.3),
+    (0.079, "100,12,", 12, 9.3),
     (0.08, "100,12,", 12, 9.2),
-    (2.5, "109.28,12,", 14.5, 0),
+    (2.5, "109.28,12,", 12, 0),
     (2.5, "109.279,12,", 12, 0),
-    (100, "109.28,900,", 1000, 0),
-    (100, "109.28,900.001,", 900.001, 0),  // This survey can't be raised by hand.
+    (100, "109.28,900,", 900, 0),
+    (100, "109.28,900.001,", 900.001, 0),
   )
   plan = plan_on(Link { ..level_link(), tree_growth_m: growth }, "5000,{row}")
   expect plan.cuts.map(cut => (cut.point.trees, cut.to)) == [(from, to)] and plan.total == from - to
@@ -186,7 +186,7 @@ test "the advice agrees with the model, and a plan that's carried out is approve
   growth: Growth = each(0, 0.02, 1.35)
   hop = wood.hop(growth)
   model = model_choice(hop)
-  match advise_with_growth(hop, verdicts.decide(hop)) {
+  match advise(hop, verdicts.decide(hop)) {
     :not_needed => expect model?.millimetres == 0
     :fill_gaps_first => panic("the survey has no large gap")
     :not_enough(cleared, _) => {
@@ -203,25 +203,11 @@ test "the advice agrees with the model, and a plan that's carried out is approve
   }
 }
 
-fn Wood.approves(self, growth: Growth, plan: Plan) -> Bool {
-  verdicts.decide(@hop(growth, plan.cuts)) is :approved(lowest) and lowest.has(plan.pair)
-}
-
-test "growth gives the raised survey's answers, apart from a plan that wouldn't be approved" (
-  wood: Wood,
-) {
+test "growth gives the report of a survey that's raised by hand" (wood: Wood) {
   growth: Growth = each(0.001, 0.05, 1.35)
   hop = wood.hop(growth)
   raised = wood.hop(0, raise: growth)
-  verdict = verdicts.decide(hop)
-  expect report.text(hop, verdict)
+  expect report.text(hop, verdicts.decide(hop))
       .replace("Tree growth: {growth.text().without_trailing_zeros()} m allowed for\n", "")
     == report.text(raised, verdicts.decide(raised))
-
-  advice = advise_with_growth(hop, verdict)
-  by_hand = advise(raised, verdicts.decide(raised))
-  is_clash = by_hand is :plan(plan) and not wood.approves(growth, plan)
-  expected = if is_clash { advise(hop, verdict) } else { by_hand }
-  expect report.advice_text(advice) == report.advice_text(expected)
-  if advice is :plan(plan) { expect wood.approves(growth, plan) }
 }

@@ -89,36 +89,6 @@ pub fn Hop.with_trees(self, heights: [Height]) -> Hop {
   Hop { link: @link, survey: @survey.with_trees(heights), obstacles, pairs: @pairs }
 }
 
-pub spec fn Hop.is_raised_from(self, hop: Hop) -> Bool {
-  hop.has_same_path(self)
-    and @link.tree_growth_m == 0
-    and @pairs == hop.pairs
-    and every row, obstacle in hop.obstacles {
-      @obstacles[row].point.trees == obstacle.grown_trees()
-    }
-}
-
-// The hop with its growth added to the survey by hand, and none left to allow for. There's none if
-// that would take a tree out of a survey's range.
-pub fn Hop.raised(self) -> Hop? {
-  claim (result is none) == any obstacle in @obstacles { obstacle.grown_trees() > 1000 }
-  claim if result is some(raised) { raised.is_raised_from(self) }
-
-  if @obstacles.any(obstacle => obstacle.grown_trees() > 1000) { return none }
-  heights = @obstacles.map(obstacle => Height(obstacle.grown_trees()))
-  obstacles = List.filled_by(heights.size, i => Obstacle {
-    ..@obstacles[i].with_trees(heights[i]),
-    growth: 0,
-  })
-
-  Hop {
-    link: Link { ..@link, tree_growth_m: 0 },
-    survey: @survey.with_trees(heights),
-    obstacles,
-    pairs: @pairs,
-  }
-}
-
 // How far the received signal is above the radio's threshold.
 pub fn Hop.margin(self, pair: Pair, case: Case) -> Decibels {
   // Each gain and loss counts once.
@@ -352,7 +322,7 @@ pub proof fn growth_never_helps(hop: Hop, plain: Hop, pair: Pair) {
 }
 
 // Whether the hops differ only in their trees and their growth.
-pub spec fn Hop.has_same_path(self, other: Hop) -> Bool {
+spec fn Hop.has_same_path(self, other: Hop) -> Bool {
   other.link == Link { ..@link, tree_growth_m: other.link.tree_growth_m }
     and other.obstacles.size == @obstacles.size
     and every row, obstacle in @obstacles {
@@ -361,7 +331,7 @@ pub spec fn Hop.has_same_path(self, other: Hop) -> Bool {
     }
 }
 
-pub proof fn shorter_trees_pass(tall: Hop, short: Hop, pair: Pair) {
+proof fn shorter_trees_pass(tall: Hop, short: Hop, pair: Pair) {
   require tall.has_same_path(short)
   require every row, obstacle in tall.obstacles {
     short.obstacles[row].grown_trees() <= obstacle.grown_trees()

@@ -55,9 +55,7 @@ fn run(options: Options) -> u8 {
   hop = Hop.measure(link, survey)
   verdict = verdicts.decide(hop)
   var text = report.text(hop, verdict)
-  if options.cuts {
-    text += report.advice_text(cuts.advise_with_growth(hop, verdict))
-  }
+  if options.cuts { text += report.advice_text(cuts.advise(hop, verdict)) }
 
   io.write_stdout(text) catch e { fail Failure.lost_output("the report is incomplete: {e}") }
 

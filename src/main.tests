@@ -613,8 +613,8 @@ test "a plan leaves room for growth, and is approved once it's written into the 
 }
 
 // Cut to its keep_m, the tree would have 1 m of room at first, or else lack 1 m.
-test "growth is shown on top of keep_m only if the raised survey would get a plan" with scenarios {
-  (keep, lack) = each(("44", "1.500"), ("46", "1.000"))
+test "growth is shown on top of keep_m" with scenarios {
+  (keep, lack) = each(("44", "1.500"), ("46", "3.500"))
   with_files(
     growing(samples.link_json(), "2.5"),
     survey_keeping(["0,232,47.5,silk-cotton tree,{keep}"]),

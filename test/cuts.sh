@@ -55,7 +55,7 @@ sed '$s/.*/10000,100,61,61/' survey.csv > walled.csv
 advise walled.csv
 grep -q '^  trees at 10000 m: 1.000 m too little room (standard)$' out
 
-# With growth, the raised survey's plan doesn't hold up, so a second one has to be worked out.
+# With growth, the plan has to leave room for the cut trees to grow again.
 sed -i 's/"length_m"/"tree_growth_m": 2.5, &/' link.json
 advise survey.csv
 grep -q '^Tree growth: 2.5 m allowed for$' out
