@@ -85,13 +85,25 @@ test "a bad row is refused with its line" with scenarios {
   })
 }
 
+fn runaway_quote(line: Int) -> CommandResult {
+  refused(
+    "survey.csv: line {line}: a quote runs on over what may be other rows (spell out a ditto mark, or keep the cell on one line)"
+  )
+}
+
 // Without the row at 3020 m, the survey still has no large gap.
 test "ditto marks don't hide the row of a tall tree" with scenarios {
   survey = samples.survey_csv().replace("3500,", "3010,236,15,\"\n3020,236,45,\"\n3500,")
   with_files(samples.link_json(), survey, () => {
-    expect run_command("link.json survey.csv") == refused(
-      "survey.csv: line 9: a quote runs on over what may be other rows (spell out a ditto mark, or keep the cell on one line)"
-    )
+    expect run_command("link.json survey.csv") == runaway_quote(line: 9)
+  })
+}
+
+test "ditto marks don't hide a hill whose row is short, or follows a lone CR" with scenarios {
+  rows = each("3000,236,16,\"\n3100,280,\"", "3000,236,16,\"\r3100,280,0,\"")
+  survey = samples.survey_csv().replace("3000,236,16,teak plantation", rows)
+  with_files(samples.link_json(), survey, () => {
+    expect run_command("link.json survey.csv") == runaway_quote(line: 8)
   })
 }
 
