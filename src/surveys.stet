@@ -106,6 +106,14 @@ fn Row.point(self, length: PathLength) -> Point {
 pub fn Survey.read(source: Str, length: PathLength, reads_keep: Bool = false) -> Survey {
   claim if succeeds { result.length == length }
 
+  // No line is read as part of another row, and each row below the headings gives a point.
+  spec records = csv.table_of(csv.without_bom(source, true), ',')
+  claim if succeeds {
+    records.size == 1 + result.points.size and every cells in records {
+      every cell in cells { not cell.has('\n') and not cell.has('\r') }
+    }
+  }
+
   var reader = csv.named_reader(source, ','), points = List<Point>()
   if not reads_keep {
     // A column with no name is ignored, whatever it holds.

@@ -105,11 +105,14 @@ test "a second column can't hide the height to keep" {
   expect Survey.read(source, 300, reads_keep: true) fails csv.RecordError { column: " keep_m", .. }
 }
 
-// What a person might write in a column of text, and whether it's a whole cell of CSV.
+// What a person might write in a column of text, and whether it's a whole cell of CSV on one line.
 table Remark | written: Str         | is_whole: Bool {
   blank      | ""                   | true
   commas     | `"a, b, c, d"`       | true
-  two_lines  | "\"teak,\r\nmango\"" | true
+  doubled    | `"the ""old"" teak"` | true
+  two_lines  | "\"teak,\r\nmango\"" | false
+  line_feed  | "\"\n\""             | false
+  lone_cr    | "\"teak\r\""         | false
   ditto      | `"`                  | false
   opened     | `"teak`              | false
   inches     | `pipe 12"`           | false
@@ -140,4 +143,69 @@ test "whatever its remarks, a survey is read with every row or else refused" (
 
   expect survey.points.map(point => (point.distance, point.trees))
     == [(0, 0), (100, 1), (200, 2), (300, 3)]
+}
+
+// A line of a survey that has two columns of remarks. A short line lacks one of its other cells.
+data Line { remarks: [Remark; 2], is_short: Bool, ending: Ending }
+
+table Ending | written: Str {
+  lf         | "\n"
+  cr_lf      | "\r\n"
+  lone_cr    | "\r"
+  blank_line | "\n\n"
+}
+
+fn Line.is_sound(self) -> Bool {
+  @remarks.all(remark => remark.is_whole) and not @is_short and @ending is not :lone_cr
+}
+
+fn Line.written(self, cells: [Text], column: Column) -> Text {
+  kept = cells.first_items(if @is_short { 2 } else { 3 })
+  start = line_with(copy kept, min(column, kept.size), @remarks[0].written)
+  "{start},{@remarks[1].written}{@ending.written}"
+}
+
+// The line that's named, if the survey is refused for how it's split into rows and cells.
+fn refused_line(source: Str) -> Int? {
+  _ = Survey.read(source, 300, reads_keep: each(false, true)) catch e {
+    return match e {
+      Problem(:runaway_quote(line)) => line
+      csv.ParseError(error) => error.line
+      else => none
+    }
+  }
+
+  none
+}
+
+test "a survey is refused at its first line that isn't one whole row" (
+  lines: [Line; 4],
+  column: Column,
+) {
+  sound_rows = each(0..4)
+  plain = Line { remarks: [:blank, :blank], is_short: false, ending: :lf }
+  var source = plain.written(["distance_m", "ground_m", "trees_m"], column), first_bad: Int? = none
+  for i, drawn in lines {
+    line = if i < sound_rows { Line { ..plain, ending: drawn.ending } } else { drawn }
+    if first_bad is none and not line.is_sound() { first_bad = source.count("\n") + 1 }
+    source.add(line.written(["{100 * i}", "5", "0"], column))
+  }
+
+  expect refused_line(source) == first_bad
+}
+
+test "a line break is refused in any cell or heading, at the line where that begins" {
+  (row, column, blank_lines) = (each(0..3), each(0..6), each(0, 2))
+  var cells = [
+    "distance_m,ground_m,trees_m,name,keep_m,note", "0,5,9,teak,7,wet", "300,5,0,,,",
+  ].map(line => line.split(',').map(cell => "{cell}"))
+  cells[row][column] = "\"{cells[row][column]}{each("\n", "\r", "\r\n")}\""
+  source =
+    each("", "\u{feff}") + "\n".repeat(blank_lines) + cells.map(line => line.join(",")).join("\n")
+  expect Survey.read(source, 300, reads_keep: each(false, true)) fails Problem.runaway_quote(line)
+    and line == blank_lines + row + 1
+}
+
+test "a ditto mark's own line is named, though its cell runs on to a later quoted one" {
+  expect refused_line("distance_m,ground_m,trees_m,name\n0,5,0,\"\n100,5,0,\n300,5,0,\"oak\"") == 2
 }
