@@ -18,6 +18,7 @@ None.
 12. Allowing for growth never makes a pair pass that fails without it.
 13. With or without growth, a plan's total is the metres that come off my survey's trees, and no allowed cuts let any free pair pass with fewer.
 14. When cutting isn't enough, just the rows that would still lack room, once cut as low as allowed and grown again, are listed.
+15. No line of my survey is ever read as part of another row.
 
 ## Other rules
 - A clearance, a margin or a gap that exactly equals its limit, once rounded, is accepted.
@@ -27,7 +28,6 @@ None.
 - Of obstacles that tie, the earliest case's is named, and within a case the one nearest tower A.
 - A case whose line of sight is blocked shows "blocked" in place of a margin.
 - A survey row that's out of order, repeats a distance or has a blank height is bad input. Other columns are ignored, but no two may have the same name.
-- A quoted cell may run over several lines, unless it holds as many commas as a row does. That's bad input, since stray quotes such as ditto marks may have swallowed a row.
 - A tower with no free mount, a link with no cases and an unknown field in the link file are bad input.
 - Survey figures may have any number of decimal places. Trees and ground are rounded up to the millimetre, except that the ground under a tower is rounded down.
 - A row whose distance falls between two millimetres has to be clear wherever it might stand between them. For the rows' order, the gaps and the report, its distance is the nearest millimetre. If that's a tower's, the row is that tower's own and stands exactly there.

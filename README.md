@@ -72,6 +72,8 @@ With `tree_growth_m`, "from", "to", the total and the choice of the least cuttin
 
 For `--cuts`, the survey may also have `keep_m`: the height that must stay, for a building or trees that you have no leave to fell. A row whose `keep_m` is at or above its trees can't be cut. A blank cell or a missing column means 0, so a building with no `keep_m`, or one under a misspelled heading, may be cut like a tree. Without `--cuts` the column is ignored.
 
+Each row has to be on one line. A cell or a heading that holds a line feed or a carriage return is bad input, even in quotes, since ditto marks could otherwise swallow a row. The message gives the line where that cell begins.
+
 A survey needn't end with a line break, so a file that's cut off inside its last row may be read as it stands.
 
 ## How it's worked out
@@ -90,6 +92,7 @@ The diffraction loss is ITU-R P.530's rough estimate for average terrain. Reflec
 
 ## What's proved, and what's tested
 **Proved,** for any link and survey that have been read, with the trees at their grown heights. The proofs use the formulas above, and cover the surveyed rows alone, not what lies between them.
+- No line of the survey is read as part of another row: no cell or heading holds a line feed or a carriage return, and there are as many points as rows below the headings.
 - Only free mounts are listed.
 - In every case, each listed pair keeps its clear zone above every row. This holds for the survey's unrounded figures and the formula's exact radius, so rounding never makes a blocked beam look clear (src/rounding.stet). The first and last rows are taken to stand exactly at the towers.
 - Once the survey's figures and the zone's radius have been rounded, a row's clearance and its room to spare are never overstated, and are short by less than 3 mm. So a row with 3 mm to spare is never said to lack room, though it may still cost too much signal.
@@ -118,7 +121,7 @@ The diffraction loss is ITU-R P.530's rough estimate for average terrain. Reflec
 
 **Only tested:**
 - The free-space loss, and that it's rounded up. The proofs about margins take it as given.
-- Reading the files, so that no row is lost, and refusing bad ones. A survey's figure is proved to lie between the millimetres that are kept for it, but splitting its cell into a sign, digits and an exponent is only tested. So is choosing the nearer millimetre.
+- The rest of reading the files: that good ones are accepted, that each figure comes from its own row and column, and that bad ones are refused with the right line. A survey's figure is proved to lie between the millimetres that are kept for it, but splitting its cell into a sign, digits and an exponent is only tested. So is choosing the nearer millimetre.
 - That writing a plan's printed cuts into the survey file, and running again, gives the same result as the cut survey that the proofs are about. Plans are also compared with a slow model that tries every allowed height (src/cuts.tests).
 - That growth gives the same report as a survey that's raised by hand, apart from what `--cuts` adds (src/cuts.tests).
 - That a row that still lacks room is given the earliest of the cases that tie.

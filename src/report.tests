@@ -162,7 +162,9 @@ test "no row is listed if only the signal is too weak for cutting to help" {
 }
 
 test "a name can't forge a line of the advice" {
-  rows = "0,0,0,\n5000,{each(0, 15)},10,\"x\rAPPROVED\x1b[8m\"\n10000,0,0,"
-  advice = advice_on(samples.link([20], [20]), rows)
+  rows = "0,0,0,\n5000,{each(0, 15)},10,\"x\x1b[GAPPROVED\x1b[8m\"\n10000,0,0,"
+  var link = samples.link([20], [20])
+  link.cases[0].name = "x\rforged"
+  advice = advice_on(link, rows)
   expect advice.contains("APPROVED") and not advice.has('\r') and not advice.has('\x1b')
 }

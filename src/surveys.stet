@@ -77,10 +77,26 @@ fn Row.read(reader: csv.Reader) -> Row {
   }
 }
 
-// CSV takes two stray quotes, such as ditto marks, for the ends of one cell. That cell then holds a
-// line break, and all the commas of each row that it swallowed.
-fn may_hide_row(cell: Str, columns: Size) -> Bool {
-  cell.has('\n') and cell.count(",") >= columns - 1
+// If the CSV is wrong on a later line than its row began, the first fault is the quote that ran on.
+fn next_row(edit reader: csv.Reader) -> Bool {
+  reader.next() catch e {
+    if e.line > reader.line { fail Problem.runaway_quote(reader.line) }
+    fail e
+  }
+}
+
+// CSV takes two stray quotes, such as ditto marks, for the ends of one cell, which swallows the
+// rows between them. The first cell with a line break always begins on its row's first line.
+fn check_one_line(reader: csv.Reader) {
+  if reader.row.any(cell => cell.has('\n') or cell.has('\r')) {
+    fail Problem.runaway_quote(reader.line)
+  }
+}
+
+fn check_headings(source: Str) {
+  var reader = csv.reader(source, ',')
+  _ = next_row(edit reader)
+  check_one_line(reader)
 }
 
 // What may block the beam is rounded up. The ground at a tower lifts the beam, so it's rounded
@@ -101,6 +117,10 @@ fn Row.point(self, length: PathLength) -> Point {
   }
 }
 
+spec fn is_one_line(cells: [List<u8>]) -> Bool {
+  every cell in cells { not cell.has('\n') and not cell.has('\r') }
+}
+
 // The length comes from the link file, so that a survey that was cut short can't pass for the whole
 // of a shorter path.
 pub fn Survey.read(source: Str, length: PathLength, reads_keep: Bool = false) -> Survey {
@@ -109,23 +129,29 @@ pub fn Survey.read(source: Str, length: PathLength, reads_keep: Bool = false) ->
   // No line is read as part of another row, and each row below the headings gives a point.
   spec records = csv.table_of(csv.without_bom(source, true), ',')
   claim if succeeds {
-    records.size == 1 + result.points.size and every cells in records {
-      every cell in cells { not cell.has('\n') and not cell.has('\r') }
-    }
+    records.size == 1 + result.points.size and every cells in records { is_one_line(cells) }
   }
 
+  check_headings(source)
   var reader = csv.named_reader(source, ','), points = List<Point>()
+  proof csv.table_splits_at_first_record(reader.names, csv.without_bom(source, true), ',')
   if not reads_keep {
     // A column with no name is ignored, whatever it holds.
     reader.rename_columns(name => if name.trim() == "keep_m" { "" } else { name })
   }
 
   spec var rows = List<Row>()
-  while reader.next() {
-    if reader.row.any(cell => may_hide_row(cell, reader.row.size)) {
-      fail Problem.runaway_quote(reader.line)
+  while next_row(edit reader) {
+    invariant reader.separator_byte() == ',' and not reader.is_exact()
+    invariant if records.is_empty() {
+      points.is_empty() and reader.remaining() == ""
+    } else {
+      points.size < records.size
+        and records[1 + points.size..] == csv.table_of(reader.remaining(), ',')
+        and every i in 0..=points.size { is_one_line(records[i]) }
     }
 
+    check_one_line(reader)
     row = Row.read(reader)
     spec rows += [row]
     point = row.point(length)
