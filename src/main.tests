@@ -453,6 +453,27 @@ test "a bad keep_m is refused with --cuts, and ignored without it" with scenario
   })
 }
 
+test "a nearly right heading doesn't put a church in the plan" with scenarios {
+  row = each("3000,236,30,church,30", "3000,236,16,chapel,16")  // The chapel isn't in the way.
+  survey = survey_keeping([row]).replace("keep_m", each("Keep_m", "keep_m\u{a0}"))
+  with_files(samples.link_json(), survey, () => {
+    expect run_command("link.json survey.csv --cuts") == refused(
+      "survey.csv: line 1: a heading is nearly keep_m (write it with no capitals, and no white space around it)"
+    )
+  })
+}
+
+test "without --cuts that heading is ignored, and a quoted name on one line is read"
+    with scenarios {
+  survey = survey_keeping([`3000,236,16,"teak, ""old"", tall, dense, wet",16`])
+  with_files(samples.link_json(), survey.replace("keep_m", "Keep_m"), () => {
+    ran = run_command("link.json survey.csv")
+    expected =
+      example_report.utf8_lossy().replace("teak plantation", `teak, "old", tall, dense, wet`)
+    expect ran.exit_code == 0 and ran.stdout.words().list() == expected.words().list()
+  })
+}
+
 fn growing(link: Str, metres: Str) -> Text {
   link.replace(`"max_gap_m"`, `"tree_growth_m": ` + metres + `, "max_gap_m"`)
 }
