@@ -105,6 +105,65 @@ test "a second column can't hide the height to keep" {
   expect Survey.read(source, 300, reads_keep: true) fails csv.RecordError { column: " keep_m", .. }
 }
 
+// All that Unicode calls White_Space.
+const white_space = " \t\n\u{b}\u{c}\r\u{85}\u{a0}\u{1680}\u{2000}\u{2001}\u{2002}\u{2003}\u{2004}"
+  + "\u{2005}\u{2006}\u{2007}\u{2008}\u{2009}\u{200a}\u{2028}\u{2029}\u{202f}\u{205f}\u{3000}"
+
+type Space = Int where 0 <= it < 25
+
+fn spaces_text(spaces: [Space]) -> Text {
+  spaces.map(space => "{white_space.char_list()[space]}").join("")
+}
+
+fn is_refused_for_keep(source: Str) -> Bool {
+  _ = Survey.read(source, 300, reads_keep: true) catch Problem(problem) {
+    return problem.message().contains("keep_m")
+  }
+
+  false
+}
+
+test "whatever its capitals and white space, keep_m is read or else refused" (
+  capitals: [Bool; 6],
+  before: List<Space>,
+  after: List<Space>,
+) {
+  var word = ""
+  for i, is_capital in capitals {
+    word.add((if is_capital { "KEEP_M" } else { "keep_m" })[i..i + 1])
+  }
+
+  heading = spaces_text(before) + each(word, "keep_m") + spaces_text(after)
+  source = with_keep("7", "\"{heading}\"")
+  if heading.replace(" ", "").replace("\t", "") == "keep_m" {
+    expect Survey.read(source, 300, reads_keep: true).points[0].keep == 7
+  } else {
+    expect is_refused_for_keep(source)
+  }
+
+  if not heading.has('\n') and not heading.has('\r') {
+    expect Survey.read(source, 300).points[0].keep == 0
+  }
+}
+
+test "each kind of white space beside keep_m is refused, but for a space or a tab" {
+  space = spaces_text([each(0..25)])
+  source = with_keep("7", each("\"{space}keep_m\"", "\"keep_m{space}\""))
+  expect is_refused_for_keep(source) == (space != " " and space != "\t")
+}
+
+test "a nearly right heading is refused beside the right one, or beside its twin" {
+  other = each("keep_m", "Keep_m")
+  expect is_refused_for_keep(
+    "\u{feff}Keep_m,distance_m,ground_m,trees_m,{other}\n9,0,5,9,\n,300,5,0,"
+  )
+}
+
+test "a heading that differs from keep_m in any other way is another column's" {
+  source = with_keep("7", each("keep", "keep m", "keep_mm", "upkeep_m"))
+  expect Survey.read(source, 300, reads_keep: true).points[0].keep == 0
+}
+
 // What a person might write in a column of text, and whether it's a whole cell of CSV on one line.
 table Remark | written: Str         | is_whole: Bool {
   blank      | ""                   | true
