@@ -70,7 +70,9 @@ With `tree_growth_m`, "from", "to", the total and the choice of the least cuttin
 
 **The survey** is CSV, like [example/survey.csv](example/survey.csv), with the columns `distance_m` (from tower A), `ground_m` (above sea level), `trees_m` (above the ground) and, if you like, `name`. Rows go in order from 0 to `length_m`, and the first and last give the ground at the towers. Clearance is checked at the rows alone, so give every crest and tall tree a row. The zone widens fastest near a dish, so rows need to be closer there when trees or ground come near the dish's height. Count buildings in `trees_m`. Give heights as they stand now, since `tree_growth_m` adds the growth.
 
-For `--cuts`, the survey may also have `keep_m`: the height that must stay, for a building or trees that you have no leave to fell. A row whose `keep_m` is at or above its trees can't be cut. A blank cell or a missing column means 0, so a building with no `keep_m`, or one under a misspelled heading, may be cut like a tree. Without `--cuts` the column is ignored.
+For `--cuts`, the survey may also have `keep_m`: the height that must stay, for a building or trees that you have no leave to fell. A row whose `keep_m` is at or above its trees can't be cut. A blank cell or a missing column means 0, so a building with no `keep_m` may be cut like a tree. Without `--cuts` the column is ignored.
+
+The heading `keep_m` may have plain spaces or tabs around it. With `--cuts`, it's bad input if it has capitals, or any other white space at either end, such as a no-break space. A heading that differs in some other way, such as `keep`, is taken for another column's, and ignored.
 
 Each row has to be on one line. A cell or a heading that holds a line feed or a carriage return is bad input, even in quotes, since ditto marks could otherwise swallow a row. The message gives the line where that cell begins.
 

@@ -1,5 +1,6 @@
 // The survey: the ground and the trees along the path, from the foot of tower A to that of tower B.
 import csv
+import unicode
 import ./figures { Figure, Lean }
 import ./units { Distance, Elevation, Height, Metres, PathLength, metres_text }
 
@@ -40,6 +41,7 @@ pub type Problem =
   | out_of_order(line: Size)
   | past_tower_b(line: Size)
   | runaway_quote(line: Size)
+  | nearly_keep(line: Size)
   | no_row_at_tower(distance: Distance)
 
 pub fn Problem.message(self) -> Text {
@@ -48,6 +50,8 @@ pub fn Problem.message(self) -> Text {
     :past_tower_b(line) => "line {line}: distance_m is greater than the link's length_m"
     :runaway_quote(line) => "line {line}: a quote runs on over what may be other rows"
       + " (spell out a ditto mark, or keep the cell on one line)"
+    :nearly_keep(line) => "line {line}: a heading is nearly keep_m"
+      + " (write it with no capitals, and no white space around it)"
     :no_row_at_tower(distance) => "needs a row at {metres_text(distance)}, where a tower stands"
   }
 }
@@ -93,9 +97,19 @@ fn check_one_line(reader: csv.Reader) {
   }
 }
 
-fn check_headings(source: Str) {
+// Such a heading would be ignored like any unknown one, and what must stay could then be cut.
+fn is_nearly_keep(heading: Str) -> Bool {
+  unicode.equals_no_case(unicode.trim(heading), "keep_m")
+    and heading.trim_chars(ascii_set(" \t")) != "keep_m"
+}
+
+fn check_headings(source: Str, reads_keep: Bool) {
   var reader = csv.reader(source, ',')
   _ = next_row(edit reader)
+  if reads_keep and reader.row.any(heading => is_nearly_keep(heading)) {
+    fail Problem.nearly_keep(reader.line)
+  }
+
   check_one_line(reader)
 }
 
@@ -132,7 +146,7 @@ pub fn Survey.read(source: Str, length: PathLength, reads_keep: Bool = false) ->
     records.size == 1 + result.points.size and every cells in records { is_one_line(cells) }
   }
 
-  check_headings(source)
+  check_headings(source, reads_keep)
   var reader = csv.named_reader(source, ','), points = List<Point>()
   proof csv.table_splits_at_first_record(reader.names, csv.without_bom(source, true), ',')
   if not reads_keep {

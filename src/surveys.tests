@@ -261,8 +261,16 @@ test "a line break is refused in any cell or heading, at the line where that beg
   cells[row][column] = "\"{cells[row][column]}{each("\n", "\r", "\r\n")}\""
   source =
     each("", "\u{feff}") + "\n".repeat(blank_lines) + cells.map(line => line.join(",")).join("\n")
-  expect Survey.read(source, 300, reads_keep: each(false, true)) fails Problem.runaway_quote(line)
-    and line == blank_lines + row + 1
+  (reads_keep, line) = (each(false, true), blank_lines + row + 1)
+
+  // A line break is also white space, so with --cuts the message about keep_m's heading names it.
+  expected: Problem = if reads_keep and (row, column) == (0, 4) {
+    :nearly_keep(line)
+  } else {
+    :runaway_quote(line)
+  }
+
+  expect Survey.read(source, 300, reads_keep) fails Problem(problem) and problem == expected
 }
 
 test "a ditto mark's own line is named, though its cell runs on to a later quoted one" {
