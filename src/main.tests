@@ -683,6 +683,7 @@ test "a felled row is counted at its surveyed height" with scenarios {
   expect_answer(growing(samples.link_json(), "2.5"), survey, 1, """
     CUTTING PLAN: 1 cut, 16 m in all.
       teak plantation at 3000 m: from 16 m to 0 m
+    Rows cut to 0 m must be kept bare.
 
     Moniya 45 m, Ijaye 42 m
       Limiting obstacle: teak plantation at 3000 m, with 0.026 m to spare (standard)
@@ -712,6 +713,7 @@ test "a tree isn't felled where cutting less grass would do" with scenarios {
       grass at 10500 m: from 0.1 m to 0 m
       grass at 11000 m: from 0.1 m to 0 m
       grass at 11500 m: from 0.1 m to 0 m
+    Rows cut to 0 m must be kept bare.
 
     Moniya 45 m, Ijaye 27 m
       Limiting obstacle: grass at 11500 m, with 0.025 m to spare (standard)
@@ -739,4 +741,15 @@ test "a plan's room to spare counts even a little growth" with scenarios {
       heavy rain     15.20 dB  10.00 dB    9.500 m  5.691 m  teak plantation at 3000 m  passes
 
     """)
+}
+
+test "a plan says to keep a row bare, where a stump would have the link refused" with scenarios {
+  link = growing(samples.link_json(), "12")
+  with_files(link, survey_with(["3000,252,16,teak"]), () => {
+    expect run_command("link.json survey.csv --cuts").stdout
+      .contains("\n  teak at 3000 m: from 16 m to 0 m\nRows cut to 0 m must be kept bare.\n\n")
+    (left, exit_code) = each(("0", 0), ("0.1", 1))
+    scenarios.write_file("survey.csv", survey_with(["3000,252,{left},teak"]))
+    expect run_command("link.json survey.csv").exit_code == exit_code
+  })
 }
