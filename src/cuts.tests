@@ -211,3 +211,26 @@ test "growth gives the report of a survey that's raised by hand" (wood: Wood) {
       .replace("Tree growth: {growth.text().without_trailing_zeros()} m allowed for\n", "")
     == report.text(raised, verdicts.decide(raised))
 }
+
+// With any growth up to 1 m, each of these is what the level link's plan does to a row near
+// halfway.
+table Fate   | row: Str {
+  bare       | "100,0,"
+  left_alone | "100,5,"
+  trimmed    | "100,15,"
+  felled     | "109.379,15,"
+}
+
+test "the last cut is followed by a warning just if trees grow and a row is felled" (
+  fates: [Fate; 3],
+) {
+  growth: Growth = each(0, 0.001, 1)
+  rows = List.filled_by(fates.size, i => "{5000 + i},{fates[i].row}").join("\n")
+  text = report.advice_text(advice_on(Link { ..level_link(), tree_growth_m: growth }, rows))
+  if growth > 0 and fates.has(:felled) {
+    expect text.contains(" m\nRows cut to 0 m must be kept bare.\n\nmast 20 m")
+    expect text.count("bare") == 1
+  } else {
+    expect not text.contains("bare")
+  }
+}
