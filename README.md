@@ -44,7 +44,7 @@ With `--cuts`, the report is followed by a blank line and one of four answers. T
 
 A row can be cut to its `keep_m`, or to any whole tenth of a metre above that. The ground is never lowered. A plan leaves each row as high as it can, for both room and signal, since a tree with room can still cost too much by diffraction.
 
-With `tree_growth_m`, "from", "to", the total and the choice of the least cutting all go by your survey's own heights. So the height after "to" is the one to cut to now, and to write in your survey. Room and signal count the growth on whatever is left standing, and none on a row that's cut to 0.
+With `tree_growth_m`, "from", "to", the total and the choice of the least cutting all go by your survey's own heights. So the height after "to" is the one to cut to now, and to write in your survey. Room and signal count the growth on whatever is left standing, and none on a row that's cut to 0. So if the growth is above 0 and a plan has such a cut, its last cut is followed by the line `Rows cut to 0 m must be kept bare.`
 
 **A plan covers the surveyed rows alone, not the trees between or beside them.**
 

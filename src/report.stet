@@ -90,6 +90,10 @@ fn cutting_plan(plan: Plan) -> List<Text> {
     lines.push("  {place(cut.point)}: from {metres_text(cut.point.trees)} to {metres_text(cut.to)}")
   }
 
+  if plan.after.link.tree_growth_m > 0 and plan.cuts.any(cut => cut.to == 0) {
+    lines.push("Rows cut to 0 m must be kept bare.")
+  }
+
   lines + [""] + pair_details(plan.after, plan.pair)
 }
 
