@@ -78,6 +78,11 @@ Each row has to be on one line. A cell or a heading that holds a line feed or a 
 
 A survey needn't end with a line break, so a file that's cut off inside its last row may be read as it stands.
 
+## Limits
+- A `keep_m` above a row's trees only forbids cutting, and adds no height. A building is only an obstacle if its height is in `trees_m`.
+- Any `trees_m` above 0 grows, however small, even a mapping tool's 2.8e-14. Write 0 for bare ground.
+- `--cuts` tries every pair of free mounts, so it may be slow on towers with hundreds of them.
+
 ## How it's worked out
 For a point that's d1 from one tower and d2 from the other, at wavelength λ:
 
@@ -124,9 +129,10 @@ The diffraction loss is ITU-R P.530's rough estimate for average terrain. Reflec
 **Only tested:**
 - The free-space loss, and that it's rounded up. The proofs about margins take it as given.
 - The rest of reading the files: that good ones are accepted, that each figure comes from its own row and column, and that bad ones are refused with the right line. A survey's figure is proved to lie between the millimetres that are kept for it, but splitting its cell into a sign, digits and an exponent is only tested. So is choosing the nearer millimetre.
+- That a heading that's nearly `keep_m` is refused. The proofs about `keep_m` begin once its column has been found.
 - That writing a plan's printed cuts into the survey file, and running again, gives the same result as the cut survey that the proofs are about. Plans are also compared with a slow model that tries every allowed height (src/cuts.tests).
 - That growth gives the same report as a survey that's raised by hand, apart from what `--cuts` adds (src/cuts.tests).
 - That a row that still lacks room is given the earliest of the cases that tie.
 - That a plan for 5,000 rows, 30 mounts a tower and three cases takes under ten seconds (test/cuts.sh).
-- The report's text, including that it prints each figure and obstacle in the right place, and the other exit codes.
+- The report's text, including that it prints each figure and obstacle in the right place and says when rows must be kept bare, and the other exit codes.
 - That the formulas agree with handbook figures and a separate model (src/model.tests).

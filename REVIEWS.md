@@ -45,3 +45,6 @@ None of these breaks a written rule. They're worst first, and start from the fil
 Two known gaps have a form that's hard to see in an editor:
 - A no-break space after the heading `keep_m` hides the column, as `Keep_m` does, and a 30 m church is cut to 27.4 m. A plain space or a tab there is fine.
 - As in 4, ditto marks swallow even the full row in `3000,236,16,"` and `3100,280,0,"` if a lone CR parts the two, and the link is APPROVED. A lone CR outside quotes is refused, so this takes a file with mixed line endings.
+
+## The owner's answers
+All eight questions are settled. The ticket "Five faults in the cutting advice and in reading a survey" mended 1 to 4, 7, the warning in 8 and the nearly right heading. The owner accepts 5, 6 and the rest of 8, which README.md gives as limits.
