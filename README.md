@@ -68,7 +68,7 @@ With `tree_growth_m`, "from", "to", the total and the choice of the least cuttin
 | | `air_db_per_km` | Loss to rain and gases, averaged over the whole path |
 | | `min_margin_db` | Margin needed after all losses |
 
-**The survey** is CSV, like [example/survey.csv](example/survey.csv), with the columns `distance_m` (from tower A), `ground_m` (above sea level), `trees_m` (above the ground) and, if you like, `name`. Rows go in order from 0 to `length_m`, and the first and last give the ground at the towers. Clearance is checked at the rows alone, so give every crest and tall tree a row. The zone widens fastest near a dish, so rows need to be closer there when trees or ground come near the dish's height. Count buildings in `trees_m`. Give heights as they stand now, since `tree_growth_m` adds the growth.
+**The survey** is CSV, like [example/survey.csv](example/survey.csv), with the columns `distance_m` (from tower A), `ground_m` (above sea level), `trees_m` (above the ground) and, if you like, `name`. Other columns are ignored. Rows go in order from 0 to `length_m`, or else the survey is bad input, and the first and last give the ground at the towers. Clearance is checked at the rows alone, so give every crest and tall tree a row. The zone widens fastest near a dish, so rows need to be closer there when trees or ground come near the dish's height. Count buildings in `trees_m`. Give heights as they stand now, since `tree_growth_m` adds the growth.
 
 For `--cuts`, the survey may also have `keep_m`: the height that must stay, for a building or trees that you have no leave to fell. A row whose `keep_m` is at or above its trees can't be cut. A blank cell or a missing column means 0, so a building with no `keep_m` may be cut like a tree. Without `--cuts` the column is ignored.
 
@@ -95,7 +95,7 @@ For a point that's d1 from one tower and d2 from the other, at wavelength λ:
 
 d1 and d2 are distances on the map, and clearance is measured straight up. That understates the zone on a steep path, by under 1% for a beam that climbs 1 in 10 and by 8% for 1 in 3.
 
-The diffraction loss is ITU-R P.530's rough estimate for average terrain. Reflections and multipath fading aren't modelled, so allow for them in `min_margin_db`.
+Each loss is rounded up to 0.01 dB. The diffraction loss is ITU-R P.530's rough estimate for average terrain. Reflections and multipath fading aren't modelled, so allow for them in `min_margin_db`.
 
 ## What's proved, and what's tested
 **Proved,** for any link and survey that have been read, with the trees at their grown heights. The proofs use the formulas above, and cover the surveyed rows alone, not what lies between them.
