@@ -7,9 +7,11 @@ import ./units { Metres }
 
 const link_bytes: [u8] = embed "../example/link.json"
 const survey_bytes: [u8] = embed "../example/survey.csv"
+const report_bytes: [u8] = embed "../example/report.txt"
 
 pub fn link_json() -> Text { link_bytes.utf8_lossy() }
 pub fn survey_csv() -> Text { survey_bytes.utf8_lossy() }
+pub fn report_text() -> Text { report_bytes.utf8_lossy() }
 
 // A case that's only about clearance.
 pub fn case(k_factor: KFactor, zone_fraction: ZoneFraction) -> Case {
