@@ -7,8 +7,9 @@ import ./units { Decibels, Factor, Growth }
 // Each row has a distance, the ground, the trees and the height to keep. The towers stand on ground
 // that's 100 m up, and the rows that fill the gaps are too low to matter.
 fn wooded_hop(take link: Link, rows: Str) -> Hop {
-  low = List.filled_by(21, i => "{500 * i},{if i == 0 or i == 20 { 100 } else { -500 }},0,")
-  source = "distance_m,ground_m,trees_m,keep_m\n" + samples.overlay(low.join("\n"), rows)
+  given = samples.overlay("0,100,0,\n10000,100,0,", rows)
+  source = "distance_m,ground_m,trees_m,keep_m\n"
+    + samples.fill_path(10_000, steps: 20, ground: samples.low_ground, rows: given)
   survey = Survey.read(source, link.length_m, reads_keep: true)
   Hop.measure(link, survey)
 }

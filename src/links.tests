@@ -1,10 +1,13 @@
 import ./samples
 
-// Returns the message for the example's link file with one part of it changed.
-fn refusal(from: Str, to: Str) -> Text {
-  _ = Link.read(samples.link_json().replace(from, to)) catch e { return "{e}" }
+fn refusal_of(source: Str) -> Text {
+  _ = Link.read(source) catch e { return "{e}" }
   "accepted"
 }
+
+// Each returns the message for the example's link file with one part of it changed.
+fn refusal(from: Str, to: Str) -> Text { refusal_of(samples.link_json().replace(from, to)) }
+fn growth_refusal(value: Str) -> Text { refusal_of(samples.growing(samples.link_json(), value)) }
 
 test "numbers are read exactly" {
   link = Link.read(samples.link_json())
@@ -34,10 +37,6 @@ test "max_gap_m may be longer than any path, but not negative" {
   number = each("0", "1000000", "1000000.001", "999999999999")
   expect refusal(example, `"max_gap_m": ` + number) == "accepted"
   expect refusal(example, `"max_gap_m": -0.001`) == `"max_gap_m": must be at least 0`
-}
-
-fn growth_refusal(value: Str) -> Text {
-  refusal(`"max_gap_m"`, `"tree_growth_m": ` + value + `, "max_gap_m"`)
 }
 
 test "tree_growth_m is 0 to 100 m, with up to three places, and is 0 if it's absent" {

@@ -3,7 +3,7 @@ import ./figures { Figure }
 import ./hops { Hop }
 import ./links { Case, KFactor, Link, Mounts, Radio, Tower, ZoneFraction }
 import ./surveys { Survey }
-import ./units { Metres }
+import ./units { Elevation, Metres, PathLength }
 
 const link_bytes: [u8] = embed "../example/link.json"
 const survey_bytes: [u8] = embed "../example/survey.csv"
@@ -12,6 +12,11 @@ const report_bytes: [u8] = embed "../example/report.txt"
 pub fn link_json() -> Text { link_bytes.utf8_lossy() }
 pub fn survey_csv() -> Text { survey_bytes.utf8_lossy() }
 pub fn report_text() -> Text { report_bytes.utf8_lossy() }
+
+// Adds tree_growth_m, with any JSON for its value, to a link file that has max_gap_m.
+pub fn growing(link_file: Str, value: Str) -> Text {
+  link_file.replace(`"max_gap_m"`, `"tree_growth_m": ` + value + `, "max_gap_m"`)
+}
 
 // A case that's only about clearance.
 pub fn case(k_factor: KFactor, zone_fraction: ZoneFraction) -> Case {
@@ -46,11 +51,22 @@ pub fn hop(take over: Link, rows: Str = plain_with_tree) -> Hop {
   Hop.measure(over, survey)
 }
 
-// The same with no large gap. Each fortieth of the path that has no row gets one, on ground that's
-// too low to matter.
+// The same with no large gap. Each fortieth of the path that has no row gets a low one.
 pub fn full_hop(take over: Link, rows: Str = plain_with_tree) -> Hop {
-  low = List.filled_by(41, i => "{Metres.units(over.length_m.units * i / 40)},-500,0,")
-  hop(over, overlay(low.join("\n"), rows))
+  hop(over, fill_path(over.length_m, steps: 40, ground: low_ground, rows: rows))
+}
+
+// This is too low to be in any beam's way.
+pub const low_ground: Elevation = -500
+
+// The given rows, with one of bare ground at each of the path's equal steps that has none.
+pub fn fill_path(length: PathLength, steps: Size, ground: Elevation, rows: Str) -> Text {
+  bare = List.filled_by(steps + 1, i => {
+    distance = Metres.units(length.units * i / steps)
+    "{distance.text().without_trailing_zeros()},{ground},0,"
+  })
+
+  overlay(bare.join("\n"), rows)
 }
 
 // Both sets of rows, in order. Where two have the same distance, the one from `top` is kept.

@@ -1,9 +1,9 @@
 // What --cuts answers when the trees that it leaves will grow again.
 import server/scenarios { run_command }
 import ../main { expect_answer, with_files }
-import ../samples
+import ../samples { growing }
 import ./cutting { wooded_pair }
-import ./inputs { growing, low_link, survey_keeping, survey_with, wooded_survey }
+import ./inputs { low_link, survey_keeping, survey_with, wooded_survey }
 
 test "a plan leaves room for growth, and is approved once it's written into the survey"
     with scenarios {

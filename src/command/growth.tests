@@ -1,8 +1,8 @@
 // What tree_growth_m does to the report.
 import server/scenarios { run_command }
 import ../main { expect_report, refused, with_files }
-import ../samples
-import ./inputs { growing, survey_with }
+import ../samples { growing }
+import ./inputs { survey_with }
 
 test "growth takes away the lowest pairs" with scenarios {
   expect_report(growing(samples.link_json(), "2.5"), samples.survey_csv(), 0, """

@@ -1,15 +1,12 @@
 // Link files and surveys for the tests in this folder.
 import ../samples
+import ../units { Elevation, Metres }
 
 // The example's link, with no mount above 30 m at Moniya and these at Ijaye.
 pub fn low_link(ijaye: [Int]) -> Text {
   samples.link_json()
     .replace("[18, 24, 30, 36, 45]", "[18, 24, 30]")
     .replace("[15, 21, 27, 33, 42]", "{ijaye}")
-}
-
-pub fn growing(link: Str, metres: Str) -> Text {
-  link.replace(`"max_gap_m"`, `"tree_growth_m": ` + metres + `, "max_gap_m"`)
 }
 
 // The example's survey, apart from the given rows.
@@ -56,7 +53,6 @@ pub fn case_json(name: Str, k_factor: Str = "1.333", zone_fraction: Str = "1") -
 }
 
 // Bare ground with a row at each step, apart from the given rows.
-pub fn level_survey(length: Int, step: Int, ground: Int, rows: [Str]) -> Text {
-  level = List.filled_by(length / step + 1, i => "{i * step},{ground},0,")
-  samples.header + samples.overlay(level.join("\n"), rows.join("\n"))
+pub fn level_survey(length: Int, step: Int, ground: Elevation, rows: [Str]) -> Text {
+  samples.header + samples.fill_path(Metres(length), length / step, ground, rows.join("\n"))
 }
