@@ -1,18 +1,7 @@
-import ./links { Case, Link }
-import ./report
+import ./links { Link }
 import ./samples
-import ./surveys { Survey }
-import ./units { Decibels, Factor, Growth }
-
-// Each row has a distance, the ground, the trees and the height to keep. The towers stand on ground
-// that's 100 m up, and the rows that fill the gaps are too low to matter.
-fn wooded_hop(take link: Link, rows: Str) -> Hop {
-  given = samples.overlay("0,100,0,\n10000,100,0,", rows)
-  source = "distance_m,ground_m,trees_m,keep_m\n"
-    + samples.fill_path(10_000, steps: 20, ground: samples.low_ground, rows: given)
-  survey = Survey.read(source, link.length_m, reads_keep: true)
-  Hop.measure(link, survey)
-}
+import ./units { Growth }
+import ./woods { Wood, level_link, wooded_hop }
 
 fn advice_on(link: Link, rows: Str) -> Advice {
   hop = wooded_hop(link, rows)
@@ -23,9 +12,6 @@ fn plan_on(link: Link, rows: Str) -> Plan {
   :plan(plan) = advice_on(link, rows) else panic("there's no plan")
   plan
 }
-
-// Halfway, this link has room for a tree of 9.379 m.
-fn level_link() -> Link { samples.link([20], [20]) }
 
 test "an approved link and a survey with a large gap get no plan" {
   expect advice_on(level_link(), "5000,100,9.379,") is :not_needed
@@ -108,36 +94,6 @@ test "a tie goes to the lowest on tower A, and then on tower B" {
 
 // The rest compares the advice with a slow model, which tries every allowed height in turn and only
 // asks whether the pair passes.
-type Dial = Int where 0 <= it <= 9
-data Stand { ground: Dial, trees: Dial, keep: Dial }
-data Weather { k: Dial, zone: Dial, margin: Dial }
-data Wood { stands: [Stand; 5], a: [Dial; 3], b: [Dial; 3], feeder: Dial, weathers: [Weather; 2] }
-
-fn Wood.link(self) -> Link {
-  var link = samples.link(@a.map(n => Metres(8 + n)), @b.map(n => Metres(8 + n)))
-  link.tower_a.feeder_db_per_m = Factor.units(100_000 * @feeder)
-  link.cases = @weathers.map(weather => {
-    case =
-      samples.case(Factor.units(300_000 * (2 + weather.k)), Factor.units(90_000 * weather.zone))
-    Case { ..case, min_margin_db: Decibels(13 + weather.margin) }
-  })
-
-  link
-}
-
-// Reads the survey afresh, with its trees raised by hand and then the cuts written into it.
-fn Wood.hop(self, growth: Growth, cuts: [Cut] = [], raise: Growth = 0) -> Hop {
-  var rows = ""
-  for i, stand in @stands {
-    distance = Metres(2500 * i)
-    cut = cuts.first_where(cut => cut.point.distance == distance)
-    standing = Metres.units(2025 * stand.trees) + (if stand.trees > 0 { raise } else { 0 })
-    trees = cut?.to else standing
-    rows.add("{distance},{100 + stand.ground / 2},{trees},{Metres.units(675 * stand.keep)}\n")
-  }
-
-  wooded_hop(Link { ..@link(), tree_growth_m: growth }, rows)
-}
 
 // From the highest, which is to leave the row alone.
 fn allowed_heights(point: Point) -> List<Height> {
@@ -201,37 +157,5 @@ test "the advice agrees with the model, and a plan that's carried out is approve
       expect verdicts.decide(again) is :approved(lowest) and lowest.has(plan.pair)
       expect plan.after.obstacles == again.obstacles
     }
-  }
-}
-
-test "growth gives the report of a survey that's raised by hand" (wood: Wood) {
-  growth: Growth = each(0.001, 0.05, 1.35)
-  hop = wood.hop(growth)
-  raised = wood.hop(0, raise: growth)
-  expect report.text(hop, verdicts.decide(hop))
-      .replace("Tree growth: {growth.text().without_trailing_zeros()} m allowed for\n", "")
-    == report.text(raised, verdicts.decide(raised))
-}
-
-// With any growth up to 1 m, each of these is what the level link's plan does to a row near
-// halfway.
-table Fate   | row: Str {
-  bare       | "100,0,"
-  left_alone | "100,5,"
-  trimmed    | "100,15,"
-  felled     | "109.379,15,"
-}
-
-test "the last cut is followed by a warning just if trees grow and a row is felled" (
-  fates: [Fate; 3],
-) {
-  growth: Growth = each(0, 0.001, 1)
-  rows = List.filled_by(fates.size, i => "{5000 + i},{fates[i].row}").join("\n")
-  text = report.advice_text(advice_on(Link { ..level_link(), tree_growth_m: growth }, rows))
-  if growth > 0 and fates.has(:felled) {
-    expect text.contains(" m\nRows cut to 0 m must be kept bare.\n\nmast 20 m")
-    expect text.count("bare") == 1
-  } else {
-    expect not text.contains("bare")
   }
 }

@@ -1,11 +1,16 @@
 import ./links { Link, MaxGap }
 import ./samples
+import ./units { Growth }
+import ./woods { Wood, level_link, wooded_hop }
 
 fn report_of(hop: Hop) -> Text { text(hop, verdicts.decide(hop)) }
 
 fn report_on(link: Link, rows: Str = samples.plain_with_tree) -> Text {
   report_of(samples.full_hop(link, rows))
 }
+
+fn advice_text_of(hop: Hop) -> Text { advice_text(cuts.advise(hop, verdicts.decide(hop))) }
+fn advice_text_on(link: Link, rows: Str) -> Text { advice_text_of(samples.full_hop(link, rows)) }
 
 test "a refusal shows how the highest pair does in each case" {
   var link = samples.link([5, 17], [17, 9])
@@ -134,13 +139,15 @@ test "the heading gives the largest gap, wherever it is" {
 
 expect report_on(samples.link([30], [30])).contains("APPROVED: 1 choice of lowest heights.")
 
-fn advice_on(link: Link, rows: Str) -> Text {
-  hop = samples.full_hop(link, rows)
-  advice_text(cuts.advise(hop, verdicts.decide(hop)))
+test "growth gives the report of a survey that's raised by hand" (wood: Wood) {
+  growth: Growth = each(0.001, 0.05, 1.35)
+  growth_line = "Tree growth: {growth.text().without_trailing_zeros()} m allowed for\n"
+  expect report_of(wood.hop(growth)).replace(growth_line, "")
+    == report_of(wood.hop(0, raise: growth))
 }
 
 test "an unnamed row is trees as it's cut, and ground once it's cut to 0" {
-  advice = advice_on(samples.link([20], [20]), "0,0,0,\n5000,9.3,10,\n10000,0,0,")
+  advice = advice_text_on(samples.link([20], [20]), "0,0,0,\n5000,9.3,10,\n10000,0,0,")
   expect advice.contains("\n  trees at 5000 m: from 10 m to 0 m\n")
   expect advice.count("trees") == 1 and advice.count("ground at 5000 m") == 2
 }
@@ -148,7 +155,7 @@ test "an unnamed row is trees as it's cut, and ground once it's cut to 0" {
 test "no row is listed if only the signal is too weak for cutting to help" {
   var link = samples.link([20], [20])
   link.cases[0].min_margin_db = 27.56
-  expect advice_on(link, "0,0,0,\n5000,0,10,\n10000,0,0,") == """
+  expect advice_text_on(link, "0,0,0,\n5000,0,10,\n10000,0,0,") == """
 
     CUTTING ISN'T ENOUGH: with every allowed cut, the highest pair still fails.
 
@@ -165,6 +172,29 @@ test "a name can't forge a line of the advice" {
   rows = "0,0,0,\n5000,{each(0, 15)},10,\"x\x1b[GAPPROVED\x1b[8m\"\n10000,0,0,"
   var link = samples.link([20], [20])
   link.cases[0].name = "x\rforged"
-  advice = advice_on(link, rows)
+  advice = advice_text_on(link, rows)
   expect advice.contains("APPROVED") and not advice.has('\r') and not advice.has('\x1b')
+}
+
+// With any growth up to 1 m, each of these is what the level link's plan does to a row near
+// halfway.
+table Fate   | row: Str {
+  bare       | "100,0,"
+  left_alone | "100,5,"
+  trimmed    | "100,15,"
+  felled     | "109.379,15,"
+}
+
+test "the last cut is followed by a warning just if trees grow and a row is felled" (
+  fates: [Fate; 3],
+) {
+  growth: Growth = each(0, 0.001, 1)
+  rows = List.filled_by(fates.size, i => "{5000 + i},{fates[i].row}").join("\n")
+  advice = advice_text_of(wooded_hop(Link { ..level_link(), tree_growth_m: growth }, rows))
+  if growth > 0 and fates.has(:felled) {
+    expect advice.contains(" m\nRows cut to 0 m must be kept bare.\n\nmast 20 m")
+    expect advice.count("bare") == 1
+  } else {
+    expect not advice.contains("bare")
+  }
 }
