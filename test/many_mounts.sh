@@ -3,23 +3,20 @@
 # 50 km, surveyed at every metre, and each tower has 201 free mounts.
 # A run takes well under a second, or minutes if each pair is taken over the whole survey.
 set -eu
+. "$(dirname "$0")/helpers.sh"
 
 awk 'BEGIN {
   print "distance_m,ground_m,trees_m"
   for (d = 0; d <= 50000; d++) print d ",100,0"
 }' > survey.csv
 
-tower() {
-  echo "{\"name\": \"$1\", \"free_mounts_m\": [$mounts],
-    \"dish_gain_dbi\": 40, \"fixed_loss_db\": 1, \"feeder_db_per_m\": 0}"
-}
-
 # Takes the last case's k, zone fraction, air loss and needed margin, and then the exit code and
 # some text that the run should give. Every pair passes the first case, with a margin of 35.74 dB.
 check() {
   cat > link.json <<END
 {
-  "length_m": 50000, "tower_a": $(tower West), "tower_b": $(tower East),
+  "length_m": 50000,
+  "tower_a": $(tower West "$mounts" 0), "tower_b": $(tower East "$mounts" 0),
   "radio": {"frequency_ghz": 11, "transmit_dbm": 30, "threshold_dbm": -75},
   "cases": [
     {"name": "first", "k_factor": 1.333, "zone_fraction": 1, "air_db_per_km": 0, "min_margin_db": 30},
@@ -27,12 +24,9 @@ check() {
   ]
 }
 END
-  code=0
-  timeout 20 "$PROGRAM" link.json survey.csv > out || code=$?
-  if [ "$code" != "$5" ] || ! grep -q -- "$6" out; then
-    echo "$*: got exit code $code (124 is a timeout) and: $(head -n 12 out)"
-    exit 1
-  fi
+  echo "trying $*"
+  expect_exit "$5" timeout 20 "$PROGRAM" link.json survey.csv
+  expect_match out "$6"
 }
 
 mounts=$(LC_ALL=C seq -s, 100 0.5 200)

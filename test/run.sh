@@ -1,22 +1,7 @@
 #!/bin/sh
 # Tests the output and exit codes of the built program, $PROGRAM. It runs in an empty folder.
 set -eu
-
-# Runs a command, saves what it prints in the files out and err, and checks its exit code.
-expect_exit() {
-  expected_code=$1
-  shift
-  code=0
-  "$@" > out 2> err || code=$?
-  if [ "$code" != "$expected_code" ]; then
-    echo "$*: expected exit code $expected_code, but got $code: $(cat err)"
-    exit 1
-  fi
-}
-
-expect_text() {
-  grep -qF -- "$2" "$1" || { echo "expected '$2' in $1, but got: $(cat "$1")"; exit 1; }
-}
+. "$(dirname "$0")/helpers.sh"
 
 example=$(dirname "$0")/../example
 
@@ -25,10 +10,10 @@ diff "$example/report.txt" out
 
 grep -v '^9000,' "$example/survey.csv" > gap.csv
 expect_exit 1 "$PROGRAM" "$example/link.json" gap.csv
-expect_text out '8500 m to 9500 m'
+expect_match out '8500 m to 9500 m'
 
 expect_exit 2 "$PROGRAM" missing.json missing.csv
-expect_text err 'no such file or folder'
+expect_match err 'no such file or folder'
 
 expect_exit 0 "$PROGRAM" --help
-expect_text out usage
+expect_match out usage
