@@ -55,6 +55,13 @@ test "ditto marks don't hide a hill whose row is short, or follows a lone CR" wi
   })
 }
 
+test "a heading that holds a line break is refused, though its column isn't read" with scenarios {
+  survey = survey_keeping([]).replace("keep_m", "\"field\nnote\"")
+  with_files(samples.link_json(), survey, () => {
+    expect run_command("link.json survey.csv") == runaway_quote(line: 1)
+  })
+}
+
 test "a bad keep_m is refused with --cuts, and ignored without it" with scenarios {
   with_files(samples.link_json(), survey_keeping(["6000,207,18,school,yes"]), () => {
     expect run_command("link.json survey.csv --cuts")

@@ -1,6 +1,6 @@
 // The four answers of --cuts, when trees don't grow.
 import server/scenarios
-import ../main { expect_answer }
+import ../main { expect_answer, expect_report }
 import ../samples
 import ./inputs { low_link, survey_keeping, survey_with, wooded_survey }
 
@@ -104,6 +104,38 @@ test "a tree with room is cut for signal, and not for the highest pair" with sce
     """)
 }
 
+test "a felled row becomes ground, with no warning to keep it bare" with scenarios {
+  survey = survey_with(["3000,263.4,16,"])
+  expect_report(samples.link_json(), survey, 1, """
+    Moniya to Ijaye: 12000 m at 7.5 GHz
+    Survey: 25 points, largest gap 500 m, limit 500 m
+
+    NOT APPROVED: no pair of free mounts passes every case. The highest fails like this:
+
+    Moniya 45 m, Ijaye 42 m
+      Limiting obstacle: trees at 3000 m, with 15.974 m too little room (standard)
+      Free-space loss: 131.54 dB
+      Case            Margin     Needs  Clearance    Needs  Over             Result
+      standard       blocked  30.00 dB   -6.490 m  9.484 m  trees at 3000 m  obstructed, weak signal
+      subrefraction  blocked  20.00 dB   -9.138 m  5.691 m  trees at 3000 m  obstructed, weak signal
+      heavy rain     blocked  10.00 dB   -6.490 m  5.691 m  trees at 3000 m  obstructed, weak signal
+
+    """)
+  expect_answer(samples.link_json(), survey, 1, """
+    CUTTING PLAN: 1 cut, 16 m in all.
+      trees at 3000 m: from 16 m to 0 m
+
+    Moniya 45 m, Ijaye 42 m
+      Limiting obstacle: ground at 3000 m, with 0.026 m to spare (standard)
+      Free-space loss: 131.54 dB
+      Case             Margin     Needs  Clearance    Needs  Over              Result
+      standard       33.08 dB  30.00 dB    9.510 m  9.484 m  ground at 3000 m  passes
+      subrefraction  33.08 dB  20.00 dB    6.862 m  5.691 m  ground at 3000 m  passes
+      heavy rain     15.20 dB  10.00 dB    9.510 m  5.691 m  ground at 3000 m  passes
+
+    """)
+}
+
 test "a church and a hill are listed when cutting isn't enough" with scenarios {
   survey = survey_keeping(["3000,236,22,teak plantation,", "7500,224,24,church,24", "8500,241,4,,"])
   expect_answer(low_link([15, 21]), survey, 1, """
@@ -118,6 +150,38 @@ test "a church and a hill are listed when cutting isn't enough" with scenarios {
       standard       27.62 dB  30.00 dB    2.012 m  10.603 m  church at 7500 m  obstructed, weak signal
       subrefraction   blocked  20.00 dB   -1.298 m   6.362 m  church at 7500 m  obstructed
       heavy rain      9.74 dB  10.00 dB    2.012 m   6.362 m  church at 7500 m  obstructed, weak signal
+
+    """)
+}
+
+test "no row is listed when no cut could make up for a weak signal" with scenarios {
+  link = samples.link_json().replace(`"min_margin_db": 10`, `"min_margin_db": 20`)
+  survey = samples.survey_csv()
+  expect_report(link, survey, 1, """
+    Moniya to Ijaye: 12000 m at 7.5 GHz
+    Survey: 25 points, largest gap 500 m, limit 500 m
+
+    NOT APPROVED: no pair of free mounts passes every case. The highest fails like this:
+
+    Moniya 45 m, Ijaye 42 m
+      Limiting obstacle: teak plantation at 3000 m, with 11.426 m to spare (standard)
+      Free-space loss: 131.54 dB
+      Case             Margin     Needs  Clearance    Needs  Over                       Result
+      standard       33.08 dB  30.00 dB   20.910 m  9.484 m  teak plantation at 3000 m  passes
+      subrefraction  33.08 dB  20.00 dB   18.262 m  5.691 m  teak plantation at 3000 m  passes
+      heavy rain     15.20 dB  20.00 dB   20.910 m  5.691 m  teak plantation at 3000 m  weak signal
+
+    """)
+  expect_answer(link, survey, 1, """
+    CUTTING ISN'T ENOUGH: with every allowed cut, the highest pair still fails.
+
+    Moniya 45 m, Ijaye 42 m
+      Limiting obstacle: granite outcrop at 8500 m, with 17.209 m to spare (standard)
+      Free-space loss: 131.54 dB
+      Case             Margin     Needs  Clearance    Needs  Over                       Result
+      standard       33.08 dB  30.00 dB   27.164 m  9.955 m  granite outcrop at 8500 m  passes
+      subrefraction  33.08 dB  20.00 dB   24.246 m  5.973 m  granite outcrop at 8500 m  passes
+      heavy rain     15.20 dB  20.00 dB   27.164 m  5.973 m  granite outcrop at 8500 m  weak signal
 
     """)
 }

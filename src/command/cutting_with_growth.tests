@@ -1,6 +1,6 @@
 // What --cuts answers when the trees that it leaves will grow again.
 import server/scenarios { run_command }
-import ../main { expect_answer, with_files }
+import ../main { expect_answer, expect_report, with_files }
 import ../samples { growing }
 import ./cutting { wooded_pair }
 import ./inputs { low_link, survey_keeping, survey_with, wooded_survey }
@@ -103,6 +103,41 @@ test "a plan says to keep a row bare, where a stump would have the link refused"
     scenarios.write_file("survey.csv", survey_with(["3000,252,{left},teak"]))
     expect run_command("link.json survey.csv").exit_code == exit_code
   })
+}
+
+test "a cut stops at keep_m, and a keep_m above the trees adds no height" with scenarios {
+  link = growing(samples.link_json(), "2.5")
+  rows = ["3000,236,30,teak plantation,24.92", "6000,207,18,,60"]
+  survey = survey_keeping(rows).replace("keep_m", " keep_m\t")
+  expect_report(link, survey, 1, """
+    Moniya to Ijaye: 12000 m at 7.5 GHz
+    Survey: 25 points, largest gap 500 m, limit 500 m
+    Tree growth: 2.5 m allowed for
+
+    NOT APPROVED: no pair of free mounts passes every case. The highest fails like this:
+
+    Moniya 45 m, Ijaye 42 m
+      Limiting obstacle: teak plantation at 3000 m, with 5.074 m too little room (standard)
+      Free-space loss: 131.54 dB
+      Case             Margin     Needs  Clearance    Needs  Over                       Result
+      standard       32.37 dB  30.00 dB    4.410 m  9.484 m  teak plantation at 3000 m  obstructed
+      subrefraction  26.79 dB  20.00 dB    1.762 m  5.691 m  teak plantation at 3000 m  obstructed
+      heavy rain     14.49 dB  10.00 dB    4.410 m  5.691 m  teak plantation at 3000 m  obstructed
+
+    """)
+  expect_answer(link, survey, 1, """
+    CUTTING PLAN: 1 cut, 5.08 m in all.
+      teak plantation at 3000 m: from 30 m to 24.92 m
+
+    Moniya 45 m, Ijaye 42 m
+      Limiting obstacle: teak plantation at 3000 m, with 0.006 m to spare (standard)
+      Free-space loss: 131.54 dB
+      Case             Margin     Needs  Clearance    Needs  Over                       Result
+      standard       33.08 dB  30.00 dB    9.490 m  9.484 m  teak plantation at 3000 m  passes
+      subrefraction  33.08 dB  20.00 dB    6.842 m  5.691 m  teak plantation at 3000 m  passes
+      heavy rain     15.20 dB  10.00 dB    9.490 m  5.691 m  teak plantation at 3000 m  passes
+
+    """)
 }
 
 // Cut to its keep_m, the tree would have 1 m of room at first, or else lack 1 m.

@@ -18,6 +18,22 @@ test "a survey with a row left out gets no pairs" with scenarios {
   })
 }
 
+test "gaps at both towers and between them are all listed" with scenarios {
+  left_out = ["500,", "6000,", "6500,", "11500,"]
+  rows = samples.survey_csv().lines()
+  survey = rows.filter(row => not left_out.any(start => row.starts_with(start))).join("\n")
+  expect_report(samples.link_json(), survey, 1, """
+    Moniya to Ijaye: 12000 m at 7.5 GHz
+    Survey: 21 points, largest gap 1500 m, limit 500 m
+
+    NOT APPROVED: the survey has 3 large gaps to fill in.
+      0 m to 1000 m (1000 m)
+      5500 m to 7000 m (1500 m)
+      11000 m to 12000 m (1000 m)
+
+    """)
+}
+
 test "50 km of sea isn't approved on the rows at its towers alone" with scenarios {
   link = west_to_east(`"length_m": 50000, "max_gap_m": 50000`, [10], [10], [case_json("standard")])
   expect_report(link, level_survey(50_000, step: 50_000, ground: 0, rows: []), 1, """
