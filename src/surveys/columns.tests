@@ -14,6 +14,12 @@ test "a survey with no column for trees is refused" {
   expect Survey.read("distance_m,ground_m\n0,5\n300,5", 300) fails csv.RecordError { .. }
 }
 
+test "a missing column's message lists the ignored headings, with keep_m left blank" {
+  (heading, listed) = each(("Keep_m", "Keep_m"), (" keep_m\t", ""), ("\u{c}keep_m", ""))
+  expect Survey.read("distance_m,ground_m,tres_m,{heading}\n0,5,0,", 300) fails csv.RecordError(e)
+    and "{e}".ends_with("(no field matches 'tres_m' or '{listed}'), on line 2")
+}
+
 fn with_keep(cell: Str, heading: Str = "keep_m") -> Text {
   "distance_m,{heading},ground_m,trees_m\n0,{cell},5,20\n300,,5,20"
 }

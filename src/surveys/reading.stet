@@ -31,14 +31,7 @@ pub fn Survey.read(source: Str, length: PathLength, reads_keep: Bool = false) ->
     records.size == 1 + result.points.size and every cells in records { is_one_line(cells) }
   }
 
-  check_headings(source, reads_keep)
-  var reader = csv.named_reader(source, ','), points = List<Point>()
-  proof csv.table_splits_at_first_record(reader.names, csv.without_bom(source, true), ',')
-  if not reads_keep {
-    // A column with no name is ignored, whatever it holds.
-    reader.rename_columns(name => if name.trim() == "keep_m" { "" } else { name })
-  }
-
+  var reader = read_headings(source, reads_keep), points = List<Point>()
   spec var rows = List<Row>()
   while next_row(edit reader) {
     invariant reader.separator_byte() == ',' and not reader.is_exact()
