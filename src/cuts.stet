@@ -1,9 +1,11 @@
 // Which trees to cut when a link is refused. A pair passes if it fails at no one row, so each row's
 // cut can be worked out by itself.
-part proofs/cuts
+part cuts/shortfalls, proofs/cuts
 
 import ./clearance { Obstacle }
 import ./hops { Hop, Pair, rows_fail_alone }
+import ./links { Case }
+import ./losses { clearance_for_loss }
 import ./surveys { Point }
 import ./units { Height, Metres }
 import ./verdicts { Verdict, decide }
@@ -123,7 +125,7 @@ pub fn advise(hop: Hop, verdict: Verdict) -> Advice {
 
   // Nothing that would still block the beam is left off the list, and nothing else is on it.
   claim if result is :not_enough(cleared, shown) {
-    cleared.shortfalls(shown).map(row => row.obstacle) == still_in_the_way(hop, shown)
+    shortfalls(cleared, shown).map(row => row.obstacle) == still_in_the_way(hop, shown)
   }
 
   highest = match verdict {
@@ -234,7 +236,7 @@ fn height_for(hop: Hop, pair: Pair, obstacle: Obstacle) -> Height? {
   }
 
   point = obstacle.point
-  excess = try hop.excess_height(pair, obstacle)
+  excess = try excess_height(hop, pair, obstacle)
   if excess == 0 { return point.trees }
   grown_limit = obstacle.grown_trees() - excess
   if grown_limit < 0 { return none }

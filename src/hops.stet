@@ -2,10 +2,10 @@
 // hop is made, so judging a pair of mounts needs only exact arithmetic.
 import ./clearance { Beam, Obstacle, zones_are_unique }
 import ./links { Case, Link }
-import ./losses { Diffraction, Span, clearance_for_loss, diffraction_loss, tower_loss }
+import ./losses { Diffraction, Span, diffraction_loss, tower_loss }
 import ./rooms { Room, ranks_are_exact }
 import ./surveys { Survey }
-import ./units { Decibels, Height, Metres }
+import ./units { Decibels, Height }
 
 // A mount on tower A, one on tower B, and the beam between them.
 pub data Pair { a: Height, b: Height, beam: Beam, span: Span }
@@ -115,7 +115,7 @@ pub fn Hop.margin(self, pair: Pair, case: Case) -> Decibels {
 }
 
 // The margin with nothing in the way.
-fn Hop.open_margin(self, pair: Pair, case: Case) -> Decibels {
+pub fn Hop.open_margin(self, pair: Pair, case: Case) -> Decibels {
   gain = @link.tower_a.dish_gain_dbi + @link.tower_b.dish_gain_dbi
   on_towers = tower_loss(@link.tower_a, pair.a) + tower_loss(@link.tower_b, pair.b)
   on_path = pair.span.free_space_loss + pair.span.air_loss(case)
@@ -235,31 +235,6 @@ fn Hop.least_room(self, pair: Pair, case: Case) -> Room {
   @tightest(pair, case).room(pair.beam, case)
 }
 
-// An obstacle that has too little room, and the case in which it lacks most.
-pub data Shortfall { obstacle: Obstacle, case: Case, lack: Metres }
-
-// Of cases that tie, the first is named.
-pub fn Hop.shortfalls(self, pair: Pair) -> List<Shortfall> {
-  // These are just the rows that lack room, in order.
-  claim result.map(row => row.obstacle)
-    == @obstacles.filter(obstacle => @link.cases.any(case => obstacle.spare(pair.beam, case) < 0))
-  claim every row in result {
-    @link.cases.has(row.case)
-      and row.lack == -row.obstacle.spare(pair.beam, row.case)
-      and every case in @link.cases { -row.obstacle.spare(pair.beam, case) <= row.lack }
-  }
-
-  var found = List<Shortfall>()
-  for obstacle in @obstacles {
-    case =
-      @link.cases.min_by(case => obstacle.spare(pair.beam, case)) else panic("a link has cases")
-    spare = obstacle.spare(pair.beam, case)
-    if spare < 0 { found.push(Shortfall { obstacle, case, lack: -spare }) }
-  }
-
-  found
-}
-
 pub fn Hop.is_in_sight(self, pair: Pair, case: Case) -> Bool {
   // A beam that's clear is never shown as blocked, in place of its margin.
   claim if @is_clear(pair, case) { result }
@@ -295,7 +270,7 @@ pub fn Hop.fails_at(self, pair: Pair, obstacle: Obstacle) -> Bool {
   @link.cases.any(case => @fails_in(case, pair, obstacle))
 }
 
-fn Hop.fails_in(self, case: Case, pair: Pair, obstacle: Obstacle) -> Bool {
+pub fn Hop.fails_in(self, case: Case, pair: Pair, obstacle: Obstacle) -> Bool {
   margin = @open_margin(pair, case) - diffraction_loss(obstacle, pair.beam, case.k_factor)
   obstacle.spare(pair.beam, case) < 0 or margin < case.min_margin_db
 }
@@ -363,39 +338,6 @@ proof fn shorter_tree_passes(tall: Hop, short: Hop, pair: Pair, tree: Obstacle, 
     diffraction_loss(twin, pair.beam, case.k_factor)
       <= diffraction_loss(tree, pair.beam, case.k_factor)
   }
-}
-
-// How far the obstacle's grown top has to come down for the pair not to fail at it. That's none if
-// the signal would be weak even with nothing in the way.
-pub fn Hop.excess_height(self, pair: Pair, obstacle: Obstacle) -> Metres? {
-  claim if result is some(excess) { excess >= 0 }
-  claim every trees: Height {
-    if trees <= obstacle.point.trees {
-      cut = obstacle.with_trees(trees)
-      is_enough = result is some(excess) and cut.grown_trees() <= obstacle.grown_trees() - excess
-      is_enough == not @fails_at(pair, cut)
-    }
-  }
-
-  claim never panics
-
-  var excess: Metres = 0
-  for case in @link.cases { excess = max(excess, try @excess_in(case, pair, obstacle)) }
-  excess
-}
-
-// The same for one case. It's negative if the obstacle could be taller.
-fn Hop.excess_in(self, case: Case, pair: Pair, obstacle: Obstacle) -> Metres? {
-  claim every trees: Height {
-    cut = obstacle.with_trees(trees)
-    is_enough = result is some(excess) and cut.grown_trees() <= obstacle.grown_trees() - excess
-    is_enough == not @fails_in(case, pair, cut)
-  }
-
-  budget = @open_margin(pair, case) - case.min_margin_db
-  if budget < 0 { return none }
-  needed = max(obstacle.clear_zone(case.zone_fraction), clearance_for_loss(obstacle, budget))
-  needed - obstacle.clearance(pair.beam, case.k_factor)
 }
 
 // For each case, the tightest obstacle and the one that costs the most signal.

@@ -1,7 +1,7 @@
 // The report that the engineer reads.
 import printf
 import unicode
-import ./cuts { Advice, Plan }
+import ./cuts { Advice, Plan, shortfalls }
 import ./hops { Hop, Pair }
 import ./links { Case }
 import ./surveys { Gap, Point }
@@ -101,7 +101,7 @@ fn cutting_refusal(cleared: Hop, highest: Pair) -> List<Text> {
   var lines: List<Text> = [
     "CUTTING ISN'T ENOUGH: with every allowed cut, the highest pair still fails.",
   ]
-  for row in cleared.shortfalls(highest) {
+  for row in shortfalls(cleared, highest) {
     lines.push("  {place(row.obstacle.point)}: {row.lack} m too little room ({row.case.name})")
   }
 
