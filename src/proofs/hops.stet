@@ -30,54 +30,33 @@ pub proof fn growth_never_helps(hop: Hop, plain: Hop, pair: Pair) {
   claim if hop.passes(pair) { plain.passes(pair) }
 
   prove every row, obstacle in hop.obstacles {
-    plain.obstacles[row].zone_radius == obstacle.zone_radius
+    plain.obstacles[row] == Obstacle { ..obstacle, growth: 0 }
   } by {
     zones_are_unique(obstacle, plain.obstacles[row], hop.link.radio.frequency_ghz)
   }
 
-  shorter_trees_pass(hop, plain, pair)
-}
-
-// Whether the hops differ only in their trees and their growth.
-spec fn Hop.has_same_path(self, other: Hop) -> Bool {
-  other.link == Link { ..@link, tree_growth_m: other.link.tree_growth_m }
-    and other.obstacles.size == @obstacles.size
-    and every row, obstacle in @obstacles {
-      twin = other.obstacles[row]
-      twin == Obstacle { ..obstacle.with_trees(twin.point.trees), growth: twin.growth }
-    }
-}
-
-proof fn shorter_trees_pass(tall: Hop, short: Hop, pair: Pair) {
-  require tall.has_same_path(short)
-  require every row, obstacle in tall.obstacles {
-    short.obstacles[row].grown_trees() <= obstacle.grown_trees()
-  }
-
-  claim if tall.passes(pair) { short.passes(pair) }
-
-  prove every row, obstacle in tall.obstacles {
-    if short.fails_at(pair, short.obstacles[row]) { tall.fails_at(pair, obstacle) }
+  prove every row, obstacle in hop.obstacles {
+    if plain.fails_at(pair, plain.obstacles[row]) { hop.fails_at(pair, obstacle) }
   } by {
-    shorter_tree_passes(tall, short, pair, obstacle, short.obstacles[row])
+    obstacle_still_fails_when_grown(hop, plain, pair, obstacle)
   }
 
-  rows_fail_alone(tall, pair)
+  rows_fail_alone(hop, pair)
 }
 
-proof fn shorter_tree_passes(tall: Hop, short: Hop, pair: Pair, tree: Obstacle, twin: Obstacle) {
-  require short.link == Link { ..tall.link, tree_growth_m: short.link.tree_growth_m }
-  require twin == Obstacle { ..tree.with_trees(twin.point.trees), growth: twin.growth }
-  require twin.grown_trees() <= tree.grown_trees()
+proof fn obstacle_still_fails_when_grown(hop: Hop, plain: Hop, pair: Pair, grown: Obstacle) {
+  spec surveyed = Obstacle { ..grown, growth: 0 }
 
-  claim if short.fails_at(pair, twin) { tall.fails_at(pair, tree) }
+  require plain.link == Link { ..hop.link, tree_growth_m: 0 }
 
-  prove every case in tall.link.cases {
-    tree.clearance(pair.beam, case.k_factor) <= twin.clearance(pair.beam, case.k_factor)
+  claim if plain.fails_at(pair, surveyed) { hop.fails_at(pair, grown) }
+
+  prove every case in hop.link.cases {
+    grown.clearance(pair.beam, case.k_factor) <= surveyed.clearance(pair.beam, case.k_factor)
   }
 
-  prove every case in tall.link.cases {
-    diffraction_loss(twin, pair.beam, case.k_factor)
-      <= diffraction_loss(tree, pair.beam, case.k_factor)
+  prove every case in hop.link.cases {
+    diffraction_loss(surveyed, pair.beam, case.k_factor)
+      <= diffraction_loss(grown, pair.beam, case.k_factor)
   }
 }
