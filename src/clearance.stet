@@ -9,6 +9,10 @@ import ./units { Distance, Growth, Height, Metres, PathLength, light_metres_per_
 
 const earth_radius_km = 6371
 
+// Only claims and proofs use this. It isn't worked out from the radius, so that a slip in the
+// code's figure fails a proof, and doesn't change what's proved.
+pub const spec_earth_diameter_km = 12_742
+
 // Of a dish, above sea level.
 pub type Altitude = Metres where -500 <= it <= 10_000
 
@@ -37,20 +41,28 @@ pub fn Obstacle.measure(
   point: Point,
   length: PathLength,
   frequency: Gigahertz,
-  growth: Growth = 0,
+  growth: Growth,
 ) -> Obstacle {
   require point.is_on_path(length)
   claim result.has_zone_of(frequency)
 
-  from_a = point.greatest_distance()
-  to_b = length - point.least_distance()
-  estimate = Libm.sqrt(wavelength(frequency) * F64(from_a) * F64(to_b) / F64(length))
-  zone_radius = root_rounded_up(
+  var obstacle = Obstacle { point, length, zone_radius: 0, growth }
+  obstacle.zone_radius = measure_zone(obstacle.from_a(), obstacle.to_b(), length, frequency)
+  obstacle
+}
+
+fn measure_zone(
+  from_a: Distance,
+  to_b: Distance,
+  path: PathLength,
+  frequency: Gigahertz,
+) -> Metres {
+  estimate = Libm.sqrt(wavelength(frequency) * F64(from_a) * F64(to_b) / F64(path))
+  root_rounded_up(
     estimate,
     i128(light_metres_per_second) * from_a.units * to_b.units,
-    frequency.units * length.units,
+    frequency.units * path.units,
   ) else panic("the C library's sqrt is right")
-  Obstacle { point, length, zone_radius, growth }
 }
 
 pub fn Obstacle.with_trees(self, trees: Height) -> Obstacle {
@@ -98,7 +110,7 @@ pub fn Obstacle.clearance(self, beam: Beam, k_factor: KFactor) -> Metres {
 
   spec path = @length.units
   spec near = beam.lowest_place(self).units
-  spec diameter = 12_742 * k_factor.units
+  spec diameter = spec_earth_diameter_km * k_factor.units
   spec weighted = beam.at_a.units * (path - near) + beam.at_b.units * near
   proof rounding_scales(-weighted, path, -beam.altitude_over(self).units, diameter)
   proof rounding_scales(
@@ -129,7 +141,7 @@ pub fn Obstacle.spare(self, beam: Beam, case: Case) -> Metres {
     @zone_radius.units * case.zone_fraction.units,
     1_000_000,
     @clear_zone(case.zone_fraction).units,
-    @length.units * 12_742 * case.k_factor.units,
+    @length.units * spec_earth_diameter_km * case.k_factor.units,
   )
 
   @clearance(beam, case.k_factor) - @clear_zone(case.zone_fraction)
@@ -154,7 +166,7 @@ pub spec fn Obstacle.leaves_room(
   path = @length.units
   least = @point.least_distance().units
   greatest = @point.greatest_distance().units
-  diameter = 12_742 * k_factor.units
+  diameter = spec_earth_diameter_km * k_factor.units
   million = 1_000_000
   rise = beam.at_b.units - beam.at_a.units
   centre = (beam.at_a.units * path + min(rise * least, rise * greatest)) * diameter * million

@@ -3,7 +3,7 @@ import ./units { Elevation, Height }
 
 // An obstacle on a path of 40 km at 6 GHz.
 fn obstacle_at(distance: Distance, ground: Elevation = 0, trees: Height = 0) -> Obstacle {
-  Obstacle.measure(Point { distance, ground, trees, name: "" }, 40_000, 6)
+  Obstacle.measure(Point { distance, ground, trees, name: "" }, 40_000, 6, growth: 0)
 }
 
 // The handbook's 17.31 * sqrt(d1 * d2 / (f * d)), in km and GHz, gives 22.35 m and 19.35 m.
@@ -39,7 +39,7 @@ test "ground, trees, bulge and zone all take up room" {
 
 test "the ends of every range can be worked out" {
   point = Point { distance: 500_000, ground: 9000, trees: 1000, name: "" }
-  obstacle = Obstacle.measure(point, 1_000_000, 0.3)
+  obstacle = Obstacle.measure(point, 1_000_000, 0.3, growth: 0)
   expect obstacle.zone_radius == 499.828
   expect obstacle.spare(Beam { at_a: -500, at_b: -500 }, samples.case(0.01, 10)) == -1_977_513.663
 }
@@ -50,7 +50,8 @@ test "any zone's radius is the textbook's, rounded up" (
   frequency: Gigahertz,
 ) {
   (distance, length) = (min(one, other), max(one, other))
-  obstacle = Obstacle.measure(Point { distance, ground: 0, trees: 0, name: "" }, length, frequency)
+  point = Point { distance, ground: 0, trees: 0, name: "" }
+  obstacle = Obstacle.measure(point, length, frequency, growth: 0)
   exact =
     (0.299_792_458 / F64(frequency) * F64(distance) * F64(length - distance) / F64(length)).sqrt()
   noise = 1e-9

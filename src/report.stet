@@ -82,6 +82,7 @@ fn pair_refusal(hop: Hop, highest: Pair) -> List<Text> {
 }
 
 fn cutting_plan(plan: Plan) -> List<Text> {
+  // with_noun would write "2,500 cuts", and this count has no thousands separator.
   noun = if plan.cuts.size == 1 { "cut" } else { "cuts" }
   var lines: List<Text> = [
     "CUTTING PLAN: {plan.cuts.size} {noun}, {metres_text(plan.total)} in all.",

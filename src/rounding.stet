@@ -1,6 +1,6 @@
 // Proves that rounding never makes a blocked beam look clear, from the survey's own figures to a
 // pair that passes. Nothing here runs, and the statement uses none of the program's geometry.
-import ./clearance { Beam, Obstacle }
+import ./clearance { Beam, Obstacle, spec_earth_diameter_km }
 import ./hops { Hop, Pair }
 import ./links { Case, Gigahertz, Link }
 import ./surveys { Row }
@@ -50,7 +50,7 @@ pub spec fn Site.fits(self, row: Row, first: Row, last: Row, link: Link) -> Bool
 // Whether beam >= ground + trees + bulge + zone, with both sides multiplied by every denominator.
 pub spec fn Site.is_clear(self, pair: Pair, case: Case) -> Bool {
   path = @from_a + @to_b
-  diameter = 12_742 * case.k_factor.units * @per_mm
+  diameter = spec_earth_diameter_km * case.k_factor.units * @per_mm
   million = 1_000_000
   dish_a = @ground_at_a + pair.a.units * @per_mm
   dish_b = @ground_at_b + pair.b.units * @per_mm
@@ -192,7 +192,7 @@ proof fn terms_add_up(site: Site, obstacle: Obstacle, pair: Pair, case: Case) {
   claim site.is_clear(pair, case)
 
   path = obstacle.length.units
-  diameter = 12_742 * case.k_factor.units
+  diameter = spec_earth_diameter_km * case.k_factor.units
   zone_weight = case.zone_fraction.units * path * diameter
   mul_monotonic(
     distances * path * 1_000_000 + radius * zone_weight,
