@@ -8,6 +8,9 @@ example=$(dirname "$0")/../example
 expect_exit 0 "$PROGRAM" "$example/link.json" "$example/survey.csv"
 diff "$example/report.txt" out
 
+expect_exit 1 "$PROGRAM" "$example/link.json" "$example/wooded.csv" --cuts
+diff "$example/wooded-report.txt" out
+
 grep -v '^9000,' "$example/survey.csv" > gap.csv
 expect_exit 1 "$PROGRAM" "$example/link.json" gap.csv
 expect_match out '8500 m to 9500 m'
