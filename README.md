@@ -95,7 +95,7 @@ These promises hold for any link and survey that have been read, with the trees 
 6. **Cutting is said not to be enough only if no allowed cuts let any free pair pass.** With the highest pair, and every row cut as low as it may be, just the rows that still lack room are listed, in order, each with a case in which it lacks most.
 7. **A script can rely on the exit code.** Once a link has been judged, it's 0 just when the link was approved and the report was written.
 
-The figures are proved too. The largest gap is the greatest distance between two neighbouring rows. The margin and the feeder, air and diffraction losses are those of their formulas, on the rounded lengths. Once the survey's figures and the zone's radius have been rounded, a row's clearance and its room to spare are never overstated, and are short by less than 3 mm. So a row with 3 mm to spare is never said to lack room, though it may still cost too much signal.
+Some of the figures are proved too. The largest gap is the greatest distance between two neighbouring rows. The margin and the feeder, air and diffraction losses are those of their formulas, on the rounded lengths and with each loss rounded up. Once the survey's figures and the zone's radius have been rounded, a row's clearance and its room to spare are never overstated, and are short by less than 3 mm. So a row with 3 mm to spare is never said to lack room, though it may still cost too much signal.
 
 ### Checked on every call
 Nothing is proved about the C library. Its `sqrt` and `hypot` are checked in exact arithmetic, so that each zone's radius and each distance between dishes is the right one, rounded up to the millimetre. The loss that comes from its `log10` is only checked to be in range. If a check fails, the program stops with no report.
